@@ -1,0 +1,3 @@
+# samefile
+
+Finds files with identical contents below a folder, and joins them as hard links.

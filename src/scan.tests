@@ -1,0 +1,40 @@
+import system { FakeDisk }
+import unix { FileControl, FileInfo }
+import ./report { Printer }
+import ./trees { link, put }
+
+with Fs, Disk, FileInfo, FileControl = FakeDisk.new(), Report = Printer.new()
+
+fn names_found() -> List<List<Text>> { scan(io.Folder.open_to_read("t")).map(file => file.names) }
+
+test "the names of one stored file are gathered" {
+  put("t/a", "x")
+  put("t/b", "x")
+  link("t/a", "t/sub/c")
+  link("t/a", "outside")
+  expect names_found() == [["a", "sub/c"], ["b"]]
+}
+
+test "symbolic links and pipes are left out" {
+  put("t/a", "x")
+  put("outside/b", "x")
+  file_details.make_symlink("a", "t/to_file")
+  file_details.make_symlink("../outside", "t/to_folder")
+  file_details.make_pipe("t/pipe", 0o644)
+  expect names_found() == [["a"]]
+}
+
+test "a folder that can't be read is reported, and the scan goes on" {
+  put("t/locked/a", "x")
+  put("t/z", "x")
+  file_details.chmod("t/locked", 0)
+  expect names_found() == [["z"]]
+  expect Report.problem.calls.map(call => call.args.name) == ["locked"]
+}
+
+test "a folder that is mounted twice is entered once" {
+  put("t/a", "x")
+  var inventory = Inventory {}
+  expect inventory.add("first", trees.stat("t")) == :enter
+  expect inventory.add("second", trees.stat("t")) == :skip
+}

@@ -1,0 +1,27 @@
+// Helpers that build and inspect a tree of files, for the other tests.
+import file_details
+import io
+import system
+import unix { Metadata }
+
+fn path_of(name: Str) -> Path { system.any_path(name) }
+
+fn make_parent(name: Str) {
+  if name.cut_last('/') is (folder, some(_)) { io.make_folders(path_of(folder)) }
+}
+
+pub fn put(name: Str, contents: [u8], mode: Int = 0o644, user: Int = 0, group: Int = 0) {
+  make_parent(name)
+  io.save(path_of(name), contents)
+  file_details.chown(path_of(name), user, group)
+  file_details.chmod(path_of(name), mode)
+}
+
+pub fn link(existing: Str, name: Str) {
+  make_parent(name)
+  file_details.make_hard_link(path_of(existing), path_of(name))
+}
+
+pub fn stat(name: Str) -> Metadata {
+  file_details.metadata(path_of(name), follow: false) else panic("{name} is missing")
+}
