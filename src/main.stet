@@ -3,6 +3,7 @@
 // Joins the identical files below a folder as hard links, and reports the space that this frees.
 import cli
 import io
+import ./candidates
 import ./report { Printer, Report }
 import ./scan
 
@@ -15,6 +16,8 @@ fn run(options: Options) -> u8 {
   top = io.Folder.open_to_read(options.folder.path())
   var printer = Printer.new()
   files = with Report = edit printer { scan.scan(top) }
+  sets = with Report = edit printer { candidates.narrow(top, files) }
+  Console.print("{sets.size.with_noun("set", "sets")} of candidates")
   printer.print_totals(files.size)
   if printer.problems == 0 { 0 } else { 1 }
 }

@@ -15,7 +15,7 @@ test "stored files are counted, and not names" with scenarios {
       link("t/a", "t/c")
     })
 
-    expect run_command("t") == CommandResult { stdout: "examined 2 files\n" }
+    expect run_command("t") == CommandResult { stdout: "0 sets of candidates\nexamined 2 files\n" }
   })
 }
 

@@ -5,3 +5,16 @@ import unix { Metadata }
 pub data StoredFile { seen: Metadata, names: List<Text> } where names.size > 0
 
 pub fn StoredFile.name(self) -> Str { @names[0] }
+
+// All the names of a stored file share these, so files can be joined only if they agree on them.
+pub data Traits { device: Int, size: Int, user: Int, group: Int, mode: Int }
+
+pub fn traits_of(file: Metadata) -> Traits {
+  Traits {
+    device: file.device,
+    size: file.size,
+    user: file.user,
+    group: file.group,
+    mode: file.mode,
+  }
+}

@@ -2,7 +2,7 @@
 import file_details
 import io
 import system
-import unix { Metadata }
+import unix { FileControl, Metadata }
 
 fn path_of(name: Str) -> Path { system.any_path(name) }
 
@@ -24,4 +24,14 @@ pub fn link(existing: Str, name: Str) {
 
 pub fn stat(name: Str) -> Metadata {
   file_details.metadata(path_of(name), follow: false) else panic("{name} is missing")
+}
+
+pub fn set_attribute(name: Str, attribute: Str, value: [u8]) {
+  file = io.open_to_write(path_of(name))
+  expect FileControl.set_attribute(file.handle, attribute, value) is :done
+}
+
+// Returns `size` zeros, but with a one at `at`.
+pub fn marked(size: Size, at: Size) -> List<u8> {
+  List.filled_by(size, index => if index == at { u8(1) } else { u8(0) })
 }

@@ -1,0 +1,44 @@
+// Reads what is in a file. A hash only narrows the search, and never shows that two files match.
+import file_details
+import io
+import system
+import unix { FileInfo }
+import xxh
+
+const sample_bytes = 4096
+
+pub data Attribute { name: List<u8>, value: List<u8> }
+
+// Returns the extended attributes, which include any access list, in the order of their names.
+pub fn attributes_of(file: io.File) -> List<Attribute> {
+  names = file_details.attributes(file) catch io.Error { reason: :unsupported, .. } { return [] }
+  names.sorted().map(name => {
+    match FileInfo.get_attribute(file.handle, system.decode_file_name(name)) {
+      :ok(value) => Attribute { name, value }
+      :failed(cause) => fail file.error(cause)
+    }
+  })
+}
+
+// Hashes what is cheap to read: the first, middle and last bytes, and the attributes. It includes
+// the mount, since a link can't cross from one mount to another, even on the same disk.
+pub fn fingerprint(file: io.File) -> u64 {
+  var hash = xxh.Xxh64.new()
+  if FileInfo.id_of(file.handle) is :ok(identity) { hash.add("{identity.mount}") }
+  for attribute in attributes_of(file) {
+    hash.add(attribute.name)
+    hash.add(attribute.value)
+  }
+
+  size = file.size()
+  length = min(size, sample_bytes)
+  for at in sample_offsets(size - length) {
+    hash.add(file.read_exact(at, length) else fail file.error(:changed))
+  }
+
+  hash.digest()
+}
+
+fn sample_offsets(last: Int) -> List<Int> {
+  if last == 0 { [0] } else { [0, last / 2, last] }
+}
