@@ -18,3 +18,6 @@ pub fn traits_of(file: Metadata) -> Traits {
     mode: file.mode,
   }
 }
+
+// Whether the file has a name that the scan didn't find. Such a file can't be freed.
+pub fn StoredFile.has_outside_link(self) -> Bool { @seen.links > @names.size }

@@ -1,0 +1,14 @@
+// Chooses which of several identical files survives.
+import ./stored { StoredFile }
+
+// Orders files from the best survivor to the worst:
+// 1. A file with a link outside the tree stays on the disk anyway, so keeping it costs nothing.
+// 2. One with fewer blocks, such as a sparse file, leaves more to free.
+// 3. One with more links leaves fewer names to replace.
+// 4. The oldest is likeliest to be the original.
+// A tie keeps the order of the scan.
+pub fn best_first(files: [StoredFile]) -> List<StoredFile> {
+  files.sorted_by(file => {
+    (not file.has_outside_link(), file.seen.blocks, -file.seen.links, file.seen.modified)
+  })
+}
