@@ -3,7 +3,10 @@ import printf
 import system { FsError }
 
 // Why a name was left as it was.
-pub type Reason = failed(FsError)
+pub type Reason = failed(FsError) | changed | being_written
+
+// `name` is the path, below the top of the tree, of the file that is at fault.
+pub data Problem { name: Text, reason: Reason }
 
 pub port Report {
   problem(name: Str, reason: Reason)
@@ -31,6 +34,8 @@ pub fn Printer.print_totals(self, files: Size) {
 fn explain(reason: Reason) -> Text {
   match reason {
     :failed(cause) => "{cause}"
+    :changed => "it changed during the run"
+    :being_written => "a program has it open for writing"
   }
 }
 

@@ -21,3 +21,12 @@ pub fn traits_of(file: Metadata) -> Traits {
 
 // Whether the file has a name that the scan didn't find. Such a file can't be freed.
 pub fn StoredFile.has_outside_link(self) -> Bool { @seen.links > @names.size }
+
+// Whether `now` is the file that `before` was, with no sign of a change. It ignores the link count
+// and the time of the last status change, since our own links move those.
+pub fn is_unchanged(now: Metadata, before: Metadata) -> Bool {
+  now.kind == before.kind
+    and now.inode == before.inode
+    and now.modified == before.modified
+    and traits_of(now) == traits_of(before)
+}

@@ -1,0 +1,62 @@
+// Decides whether two files are identical, by reading all of both.
+import file_details
+import io
+import unix { Metadata }
+import ./contents
+import ./places { Place }
+import ./stored { StoredFile, is_unchanged, traits_of }
+
+const chunk_bytes = 1 << 20
+
+// A stored file that's open for reading. `seen` is what the scan saw.
+pub data Opened { place: Place, file: io.File, seen: Metadata }
+
+pub fn open(top: io.Folder, stored: StoredFile) -> Opened {
+  place = Place.find(top, stored.name())
+  file = place.folder().open(place.name) catch e { fail place.failure(e.reason) }
+  Opened { place, file, seen: stored.seen }
+}
+
+// Whether the files have the same traits, attributes and bytes. Fails with a Problem that names
+// one of them if it can't be read, has changed since the scan, or is being written.
+pub fn are_identical(first: Opened, second: Opened) -> Bool {
+  first_before = first.confirm()
+  second_before = second.confirm()
+  is_match = traits_of(first.seen) == traits_of(second.seen)
+    and first.attributes() == second.attributes()
+    and have_same_bytes(first, second)
+
+  // A writer can put the modification time back, but not the time of the last status change.
+  if first.confirm().changed != first_before.changed { fail first.place.problem(:changed) }
+  if second.confirm().changed != second_before.changed { fail second.place.problem(:changed) }
+  is_match
+}
+
+fn have_same_bytes(first: Opened, second: Opened) -> Bool {
+  // The extra byte lets one read find the end of a small file.
+  size = first.seen.size.clamp(0, chunk_bytes - 1) + 1
+  var left = List.filled(size, u8(0)), right = List.filled(size, u8(0)), at = 0
+  loop {
+    left_count = first.read_at(at, edit left)
+    right_count = second.read_at(at, edit right)
+    if left[..left_count] != right[..right_count] { return false }
+    if left_count < size { return true }
+    at += size
+  }
+}
+
+// Returns the current metadata, if both the name and the open file are what the scan saw.
+fn Opened.confirm(self) -> Metadata {
+  _ = @place.confirm(@place.name, @seen)
+  now = file_details.metadata_of(@file) catch e { fail @place.failure(e.reason) }
+  if not is_unchanged(now, @seen) { fail @place.problem(:changed) }
+  now
+}
+
+fn Opened.attributes(self) -> List<contents.Attribute> {
+  contents.attributes_of(@file) catch e { fail @place.failure(e.reason) }
+}
+
+fn Opened.read_at(self, at: Int, edit into: [u8]) -> Int {
+  @file.read_at(at, edit into) catch e { fail @place.failure(e.reason) }
+}

@@ -1,0 +1,52 @@
+import system { FakeDisk }
+import unix { FileControl, FileInfo }
+import ./report { Problem }
+import ./trees { marked, put, set_attribute, stat }
+
+with Fs, Disk, FileInfo, FileControl = FakeDisk.new()
+
+fn scanned(name: Str) -> StoredFile { StoredFile { seen: stat("t/{name}"), names: [name] } }
+
+fn match_up(first: StoredFile, second: StoredFile) -> Bool {
+  top = io.Folder.open_to_read("t")
+  are_identical(open(top, first), open(top, second))
+}
+
+test "files are identical just when their bytes are" (first: List<Bool>, second: List<Bool>) {
+  put("t/a", first.map(bit => if bit { u8(1) } else { u8(0) }))
+  put("t/sub/b", second.map(bit => if bit { u8(1) } else { u8(0) }))
+  expect match_up(scanned("a"), scanned("sub/b")) == (first == second)
+}
+
+test "one byte makes a difference, on either side of a chunk's edge" {
+  size = chunk_bytes + each(0, 1)
+  put("t/a", List.filled(size, u8(0)))
+  put("t/same", List.filled(size, u8(0)))
+  put("t/other", marked(size, size - 1))
+  expect match_up(scanned("a"), scanned("same"))
+  expect not match_up(scanned("a"), scanned("other"))
+}
+
+test "an owner, a group, a mode or an attribute makes a difference" {
+  put("t/a", "x")
+  put("t/user", "x", user: 1)
+  put("t/group", "x", group: 1)
+  put("t/mode", "x", mode: 0o2644)
+  put("t/attribute", "x")
+  set_attribute("t/attribute", "user.tag", "")
+  expect not match_up(scanned("a"), scanned(each("user", "group", "mode", "attribute")))
+}
+
+test "a file that was replaced or changed since the scan is the one that's blamed" {
+  for name in ["t/a", "t/b"] { put(name, "x") }
+  (first, second) = (scanned("a"), scanned("b"))
+  if each(true, false) { put("t/b", "x") } else { file_details.chmod("t/b", 0o600) }
+  expect match_up(first, second) fails Problem { name: "b", reason: :changed }
+  expect match_up(second, first) fails Problem { name: "b", reason: :changed }
+}
+
+test "a file that is open for writing is refused" {
+  for name in ["t/a", "t/b"] { put(name, "x") }
+  _writer = io.open_to_write("t/b")
+  expect match_up(scanned("a"), scanned("b")) fails Problem { name: "b", reason: :being_written }
+}
