@@ -22,6 +22,17 @@ pub fn narrow(top: io.Folder, take files: List<StoredFile>) -> List<List<StoredF
   sets_that_agree(files, readings)
 }
 
+// Divides files whose samples agreed by a hash of all their bytes, and keeps their order. Without
+// this, a set of near copies would have each file compared with every other.
+pub fn divide(top: io.Folder, take files: List<StoredFile>) -> List<List<StoredFile>> {
+  if files.size < 2 { return [] }
+  readings = files.map(file => {
+    Reading.hashed(contents.digest(top.open(file.name()))) catch e { :unreadable(e.reason) }
+  })
+
+  sets_that_agree(files, readings)
+}
+
 fn sets_that_agree(take files: List<StoredFile>, readings: [Reading]) -> List<List<StoredFile>> {
   var sets = Map<(Traits, u64), List<StoredFile>>()
   for index, file in take files {

@@ -42,3 +42,10 @@ pub fn fingerprint(file: io.File) -> u64 {
 fn sample_offsets(last: Int) -> List<Int> {
   if last == 0 { [0] } else { [0, last / 2, last] }
 }
+
+// Hashes all of a file's bytes.
+pub fn digest(file: io.File) -> u64 {
+  var hash = xxh.Xxh64.new()
+  file.read_with(chunk => hash.add(chunk))
+  hash.digest()
+}

@@ -4,6 +4,7 @@
 import cli
 import io
 import ./candidates
+import ./groups
 import ./report { Printer, Report }
 import ./scan
 
@@ -15,10 +16,14 @@ Options is cli.Cli { folder as "FOLDER" }
 fn run(options: Options) -> u8 {
   top = io.Folder.open_to_read(options.folder.path())
   var printer = Printer.new()
-  files = with Report = edit printer { scan.scan(top) }
-  sets = with Report = edit printer { candidates.narrow(top, files) }
-  Console.print("{sets.size.with_noun("set", "sets")} of candidates")
-  printer.print_totals(files.size)
+  examined = with Report = edit printer {
+    files = scan.scan(top)
+    count = files.size
+    for set in candidates.narrow(top, files) { groups.join(top, set) }
+    count
+  }
+
+  printer.print_totals(examined)
   if printer.problems == 0 { 0 } else { 1 }
 }
 

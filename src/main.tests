@@ -5,17 +5,36 @@ import ./trees { link, put }
 fn with_tool(scene: fn()) { scenarios.run(main, autostart: false, scene) }
 
 // Runs `f` with the simulated machine's disk.
-fn on_disk<R>(f: fn() -> R) -> R { main_host().run_function(f) }
+fn on_disk<R>(f: fn() -> R fails io.Error) -> R {
+  main_host().run_function(() => f() catch e { panic("{e}") })
+}
 
-test "stored files are counted, and not names" with scenarios {
+fn put_projects() {
+  for name in ["t/a", "t/b/b", "t/c", "t/d"] { put(name, List.filled(8192, u8(1))) }
+  link("t/c", "t/c2")
+  link("t/d", "backup/d")
+  for name in ["t/x", "t/y\nz"] { put(name, "x") }
+  put("t/unique", "y")
+}
+
+test "the report gives the savings for each group" with scenarios {
   with_tool(() => {
-    on_disk(() => {
-      put("t/a", "one")
-      put("t/b", "two")
-      link("t/a", "t/c")
-    })
+    on_disk(put_projects)
+    stdout = """
+      group 1: size 8,192 bytes (8.0 KiB), would free 24,576 bytes (24.0 KiB)
+        keep  d
+        link  a
+        link  b/b
+        link  c
+        link  c2
+      group 2: size 1 byte, would free 512 bytes
+        keep  x
+        link  y\u{fffd}z
+      total: 7 files examined, 2 groups, 5 new links, would free 25,088 bytes (24.5 KiB)
 
-    expect run_command("t") == CommandResult { stdout: "0 sets of candidates\nexamined 2 files\n" }
+      """
+
+    expect run_command("t") == CommandResult { stdout }
   })
 }
 

@@ -8,16 +8,38 @@ pub type Reason = failed(FsError) | changed | being_written
 // `name` is the path, below the top of the tree, of the file that is at fault.
 pub data Problem { name: Text, reason: Reason }
 
+// A copy's names that now lead to the survivor. `freed` is in bytes, and is none if the copy still
+// has a link.
+pub data Joined { names: List<Text>, freed: Int? }
+
+// A survivor, with the names that it had in the tree and the copies that were joined to it.
+pub data Group { size: Int, kept: List<Text>, joined: List<Joined> = [] }
+
+pub fn Group.freed(self) -> Int { @joined.sum(each => each.freed else 0) }
+
 pub port Report {
+  group(group: Group)
   problem(name: Str, reason: Reason)
 }
 
-// Prints each problem as it comes, and keeps the totals.
-pub type Printer { pub readonly problems: Int = 0 }
+// Prints each group and problem as it comes, and keeps the totals.
+pub type Printer { groups: Int = 0, names: Int = 0, freed: Int = 0, pub readonly problems: Int = 0 }
 
 pub fn Printer.new() -> Printer { Printer {} }
 
 pub Printer is Report {
+  fn group(edit self, group: Group) {
+    @groups += 1
+    @names += group.joined.sum(each => each.names.size)
+    @freed += group.freed()
+    Console.print("group {@groups}: size {amount(group.size)}, would free {amount(group.freed())}")
+    for name in group.kept { Console.print("  keep  {printable(name)}") }
+    for joined in group.joined.sorted_by(each => each.names) {
+      note = if joined.freed is none { "  (not freed: this copy has other links)" } else { "" }
+      for name in joined.names { Console.print("  link  {printable(name)}{note}") }
+    }
+  }
+
   fn problem(edit self, name: Str, reason: Reason) {
     @problems += 1
     Log.line("samefile: {system.unquoted_line("{printable(name)}: {explain(reason)}")}")
@@ -25,10 +47,20 @@ pub Printer is Report {
 }
 
 pub fn Printer.print_totals(self, files: Size) {
-  Console.print("examined {files.with_noun("file", "files")}")
-  if @problems > 0 {
-    Console.print("{@problems.with_noun("problem", "problems")}")
-  }
+  var parts: List<Text> = [
+    "{files.with_noun("file", "files")} examined",
+    @groups.with_noun("group", "groups"),
+    @names.with_noun("new link", "new links"),
+    "would free {amount(@freed)}",
+  ]
+
+  if @problems > 0 { parts.push(@problems.with_noun("problem", "problems")) }
+  Console.print("total: {parts.join(", ")}")
+}
+
+fn amount(bytes: Int) -> Text {
+  exact = bytes.with_noun("byte", "bytes")
+  if bytes < 1024 { exact } else { "{exact} ({printf.format_size(bytes, :binary)})" }
 }
 
 fn explain(reason: Reason) -> Text {

@@ -30,3 +30,6 @@ pub fn is_unchanged(now: Metadata, before: Metadata) -> Bool {
     and now.modified == before.modified
     and traits_of(now) == traits_of(before)
 }
+
+// The space that the file takes on the disk, which is less than its size if it's sparse.
+pub fn stored_bytes(file: Metadata) -> Int { file.blocks * 512 }

@@ -6,4 +6,4 @@ mkdir t
 echo one > t/a
 ln t/a t/b
 "$PROGRAM" t > out
-grep -qx 'examined 1 file' out
+grep -q '1 file examined' out
