@@ -28,6 +28,11 @@ pub fn Place.problem(self, reason: Reason) -> Problem { Problem { name: @path, r
 
 pub fn Place.failure(self, cause: FsError) -> Problem { @problem(:failed(cause)) }
 
+// Returns the metadata of `name` in this place's folder, or none if nothing has that name.
+pub fn Place.stat(self, name: Str) -> Metadata? {
+  file_details.metadata_in(@folder(), name) catch e { fail @failure(e.reason) }
+}
+
 // Returns the current metadata of `name` in this place's folder. Fails unless that's still the file
 // that was `seen`, and nobody is writing it. A writer's later bytes would go to a file with no
 // name.
@@ -36,8 +41,7 @@ pub fn Place.confirm(self, name: Str, seen: Metadata) -> Metadata {
   is_open = @folder().is_open_for_writing(name) catch e { fail @failure(e.reason) }
   if is_open == true { fail @problem(:being_written) }
 
-  found = file_details.metadata_in(@folder(), name) catch e { fail @failure(e.reason) }
-  now = found else fail @problem(:changed)
+  now = @stat(name) else fail @problem(:changed)
   if not is_unchanged(now, seen) { fail @problem(:changed) }
   now
 }

@@ -3,7 +3,7 @@ import printf
 import system { FsError }
 
 // Why a name was left as it was.
-pub type Reason = failed(FsError) | changed | being_written
+pub type Reason = failed(FsError) | changed | being_written | spare_left(Text)
 
 // `name` is the path, below the top of the tree, of the file that is at fault.
 pub data Problem { name: Text, reason: Reason }
@@ -68,6 +68,7 @@ fn explain(reason: Reason) -> Text {
     :failed(cause) => "{cause}"
     :changed => "it changed during the run"
     :being_written => "a program has it open for writing"
+    :spare_left(spare) => "the temporary name {spare} is still in its folder"
   }
 }
 

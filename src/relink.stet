@@ -1,0 +1,85 @@
+// The only code that changes the tree. A real name is never removed. The survivor is linked to a
+// spare name beside it, and one atomic step then gives the real name to that link.
+import system { raw_name_bytes }
+import unix { FileControl, Metadata }
+import ./compare { Opened }
+import ./places { Place }
+import ./spares { SpareName }
+import ./stored { is_unchanged }
+
+// Makes `target` a name of the survivor, if it still leads to the file that was `compared`.
+// Returns that file's metadata from just before it lost this link.
+pub fn relink(survivor: Opened, target: Place, compared: Metadata) -> Metadata {
+  spare = spares.new_name()
+  link_to_spare(survivor.place, target, spare)
+  switch(survivor, target, spare, compared) catch problem {
+    // This leaves a spare name that's a file's only one, as it is if a swap couldn't be undone.
+    was_removed = remove_if_extra(target, spare) catch _ { false }
+    fail if was_removed { problem } else { target.problem(:spare_left(spare)) }
+  }
+}
+
+fn link_to_spare(survivor: Place, target: Place, spare: SpareName) {
+  folder = target.folder().handle
+  from = raw_name_bytes(survivor.name)
+  :failed(cause) = FileControl.link_in(survivor.folder().handle, from, folder, spare) else return
+
+  // Either end may be at fault. The survivor is if it's gone, or if it's protected against links.
+  is_survivor_at_fault = cause == :missing
+    or (cause == :denied and FileControl.check_write_access_in(folder, "", false) is :done)
+  fail if is_survivor_at_fault { survivor.failure(cause) } else { target.failure(cause) }
+}
+
+// The spare name is gone if this succeeds.
+fn switch(survivor: Opened, target: Place, spare: SpareName, compared: Metadata) -> Metadata {
+  // The link was made by name, and another file may have taken the survivor's name.
+  linked = target.stat(spare) else fail target.problem(:changed)
+  if not is_unchanged(linked, survivor.seen) { fail survivor.place.problem(:changed) }
+
+  before = target.confirm(target.name, compared)
+  if not swap(target, spare) {
+    rename_over(target, spare)
+    return before
+  }
+
+  // Unlike a rename, a swap keeps what it displaced. So if another program saved, opened or linked
+  // that file since the last look, it's seen here, and nothing has been lost yet.
+  displaced = target.confirm(spare, compared) catch problem {
+    _ = swap(target, spare)
+    fail problem
+  }
+
+  remove_spare(target, spare)
+  displaced
+}
+
+// Returns false if the file system can't swap names.
+fn swap(target: Place, spare: SpareName) -> Bool {
+  folder = target.folder().handle
+  match FileControl.swap_in(folder, spare, folder, raw_name_bytes(target.name)) {
+    :done => true
+    :unsupported => false
+    :failed(cause) => fail target.failure(cause)
+  }
+}
+
+fn rename_over(target: Place, spare: SpareName) {
+  target.folder().rename(spare, target.name, durable: false) catch e {
+    fail target.failure(e.reason)
+  }
+}
+
+// Removes a spare name in the folder of `place`, unless it's its file's last name. Returns whether
+// it's gone.
+pub fn remove_if_extra(place: Place, spare: SpareName) -> Bool {
+  file = place.stat(spare) else return true
+  if file.kind != :file or file.links < 2 { return false }
+  remove_spare(place, spare)
+  true
+}
+
+fn remove_spare(place: Place, spare: SpareName) {
+  if FileControl.remove_in(place.folder().handle, spare) is :failed(cause) {
+    fail place.failure(cause)
+  }
+}

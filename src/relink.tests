@@ -1,0 +1,83 @@
+import file_details
+import io
+import system { FakeDisk }
+import unix { FileInfo }
+import ./report { Problem }
+import ./stored { StoredFile }
+import ./trees { link, put, stat }
+
+with Fs, Disk, FileInfo, FileControl = FakeDisk.new()
+
+// Makes t/a and t/sub/b, calls `meanwhile`, and then gives b's name to a.
+fn relink_b(meanwhile: fn() fails io.Error) -> Metadata {
+  for name in ["t/a", "t/sub/b"] { put(name, "x") }
+  top = io.Folder.open_to_edit("t")
+  survivor = compare.open(top, StoredFile { seen: stat("t/a"), names: ["a"] })
+  compared = stat("t/sub/b")
+  meanwhile()
+  relink(survivor, Place.find(top, "sub/b"), compared)
+}
+
+fn expect_b_is_left(contents: Str) {
+  expect io.read_text("t/sub/b") == contents
+  expect not stat("t/sub/b").is_same_file(stat("t/a"))
+  expect io.list_names("t/sub") == ["b"]
+}
+
+test "the name moves to the survivor, with or without swaps" {
+  Fs.supports_swaps = each(true, false)
+  expect relink_b(() => {}).links == 1
+  expect stat("t/sub/b").is_same_file(stat("t/a")) and stat("t/a").links == 2
+  expect io.list_names("t/sub") == ["b"]
+}
+
+test "a link that was made since the comparison is counted" {
+  Fs.supports_swaps = each(true, false)
+  expect relink_b(() => link("t/sub/b", "outside")).links == 2
+}
+
+test "a copy that was saved again is left" {
+  Fs.supports_swaps = each(true, false)
+  expect relink_b(() => put("t/sub/b", "y")) fails Problem { name: "sub/b", reason: :changed }
+  expect_b_is_left("y")
+}
+
+test "a file that took the survivor's name isn't used" {
+  expect relink_b(() => put("t/a", "y")) fails Problem { name: "a", reason: :changed }
+  expect_b_is_left("x")
+}
+
+test "a swap is undone if a writer opened the copy just before it" {
+  FileInfo.has_writer_in.answer_next(:no)
+  FileInfo.has_writer_in.answer_next(:yes)
+  expect relink_b(() => {}) fails Problem { name: "sub/b", reason: :being_written }
+  expect FileControl.swap_in.calls.size == 2
+  expect_b_is_left("x")
+}
+
+test "a refused link is blamed on the folder if that's read-only" {
+  expect relink_b(() => file_details.chmod("t/sub", 0o555)) fails Problem {
+    name: "sub/b",
+    reason: :failed(:denied),
+  }
+
+  expect_b_is_left("x")
+}
+
+test "a refused link is blamed on the survivor otherwise" {
+  expect relink_b(() => FileControl.link_in.answer_next(:failed(:denied))) fails Problem {
+    name: "a",
+    reason: :failed(:denied),
+  }
+
+  expect_b_is_left("x")
+}
+
+test "a spare name that can't be removed is reported" {
+  expect relink_b(() => FileControl.remove_in.answer_next(:failed(:other))) fails Problem {
+    name: "sub/b",
+    reason: :spare_left(_),
+  }
+
+  expect io.read_text("t/sub/b") == "x"
+}

@@ -1,0 +1,18 @@
+// A spare name holds a file for the instant that it takes to replace a real name.
+
+const prefix = ".samefile-"
+const suffix = ".spare"
+const digit_count = 16
+
+pub type SpareName = Text where is_spare(it)
+
+pub fn is_spare(name: Str) -> Bool {
+  rest = name.strip_prefix(prefix) else return false
+  digits = rest.strip_suffix(suffix) else return false
+  digits.size == digit_count and digits.bytes.all(byte => byte is '0'..='9' | 'a'..='f')
+}
+
+pub fn new_name() -> SpareName { "{prefix}{Random.below(1 << 62).hex(digit_count)}{suffix}" }
+
+expect is_spare(new_name())
+expect not is_spare(each("", ".samefile-.spare", ".samefile-my-own-long-name.spare", "a.spare"))
