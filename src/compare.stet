@@ -17,6 +17,10 @@ pub fn open(top: io.Folder, stored: StoredFile) -> Opened {
   Opened { place, file, seen: stored.seen }
 }
 
+pub fn Opened.sync(self) {
+  @file.sync() catch e { fail @place.failure(e.reason) }
+}
+
 // Whether the files have the same traits, attributes and bytes. Fails with a Problem that names
 // one of them if it can't be read, has changed since the scan, or is being written.
 pub fn are_identical(first: Opened, second: Opened) -> Bool {

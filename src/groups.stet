@@ -2,17 +2,23 @@
 import io
 import ./candidates
 import ./compare { Opened }
-import ./report { Group, Joined, Report }
-import ./stored { StoredFile, stored_bytes }
+import ./places { Place }
+import ./relink
+import ./report { Group, Joined, Problem, Report }
+import ./stored { StoredFile, freed_by_unlinking, stored_bytes }
 import ./survivors
 
+// What came of offering a file to a survivor. With `turned_away`, the survivor can take no more,
+// and the file has the names that are left for the next one.
+type Outcome = finished | different | turned_away(StoredFile)
+
 // Joins the identical files among `set`, and reports each group.
-pub fn join(top: io.Folder, set: [StoredFile]) {
+pub fn join(top: io.Folder, set: [StoredFile], is_dry_run: Bool) {
   var pending: List<List<StoredFile>> = [survivors.best_first(set)]
   while pending.pop() is some(ranked) {
     var queue = Deque.of(ranked)
     while queue.size > 1 {
-      var different = fill_group(top, edit queue)
+      var different = fill_group(top, edit queue, is_dry_run)
       different.reverse()
       if queue.is_empty() {
         pending.append(candidates.divide(top, different))
@@ -28,7 +34,7 @@ pub fn join(top: io.Folder, set: [StoredFile]) {
 // take no more. Returns those that turned out to be different, in the order that they were taken.
 //
 // Copies come from the back, so that the best survivors are left for any later groups.
-fn fill_group(top: io.Folder, edit queue: Deque<StoredFile>) -> List<StoredFile> {
+fn fill_group(top: io.Folder, edit queue: Deque<StoredFile>, is_dry_run: Bool) -> List<StoredFile> {
   best = queue.pop_front() else return []
   survivor = compare.open(top, best) catch e {
     Report.problem(e.name, e.reason)
@@ -37,19 +43,64 @@ fn fill_group(top: io.Folder, edit queue: Deque<StoredFile>) -> List<StoredFile>
 
   var group = Group { size: best.seen.size, kept: best.names }, different = List<StoredFile>()
   while queue.pop_back() is some(file) {
-    is_copy = compare.are_identical(survivor, compare.open(top, file)) catch e {
-      Report.problem(e.name, e.reason)
-      if e.name != survivor.place.path { continue }
-      queue.push_back(file)
-      break
+    match offer(top, survivor, file, is_dry_run, edit group) {
+      :finished => {}
+      :different => different.push(file)
+      :turned_away(rest) => {
+        queue.push_back(rest)
+        break
+      }
     }
-
-    if is_copy { group.joined.push(forecast(file)) } else { different.push(file) }
   }
 
   if not group.joined.is_empty() { Report.group(group) }
   different
 }
+
+// Joins `file` to the survivor if they're identical, and adds it to `group`.
+fn offer(
+  top: io.Folder,
+  survivor: Opened,
+  file: StoredFile,
+  is_dry_run: Bool,
+  edit group: Group,
+) -> Outcome {
+  {
+    // The copy is closed again after this line. NFS can't replace an open file in one step.
+    if not compare.are_identical(survivor, compare.open(top, file)) { return :different }
+
+    // If the survivor were only in memory, a power failure could take every copy's bytes with it.
+    if not is_dry_run and group.joined.is_empty() { survivor.sync() }
+  } catch problem {
+    Report.problem(problem.name, problem.reason)
+    return if is_about(problem, survivor) { :turned_away(file) } else { :finished }
+  }
+
+  if not is_dry_run { return move_names(top, survivor, file, edit group) }
+  group.joined.push(forecast(file))
+  :finished
+}
+
+// Gives each name of `file` to the survivor, and adds those that moved to `group`.
+fn move_names(top: io.Folder, survivor: Opened, file: StoredFile, edit group: Group) -> Outcome {
+  var joined = Joined { names: [], freed: none }, outcome = Outcome.finished
+  for index, name in file.names {
+    last_seen = relink.relink(survivor, Place.find(top, name), file.seen) catch problem {
+      Report.problem(problem.name, problem.reason)
+      if not is_about(problem, survivor) { continue }
+      outcome = :turned_away(StoredFile { seen: file.seen, names: file.names[index..] })
+      break
+    }
+
+    joined.names.push(name)
+    joined.freed = freed_by_unlinking(last_seen)
+  }
+
+  if not joined.names.is_empty() { group.joined.push(joined) }
+  outcome
+}
+
+fn is_about(problem: Problem, survivor: Opened) -> Bool { problem.name == survivor.place.path }
 
 // What joining a copy would achieve.
 fn forecast(file: StoredFile) -> Joined {

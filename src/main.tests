@@ -34,7 +34,21 @@ test "the report gives the savings for each group" with scenarios {
 
       """
 
-    expect run_command("t") == CommandResult { stdout }
+    expect run_command("--dry-run t") == CommandResult { stdout }
+    expect run_command("t") == CommandResult { stdout: stdout.replace("would free", "freed") }
+    expect run_command("t").stdout
+      == "total: 3 files examined, 0 groups, 0 new links, freed 0 bytes\n"
+  })
+}
+
+test "a file that can't be read is named, and the run exits with 1" with scenarios {
+  with_tool(() => {
+    on_disk(() => for name in ["t/a", "t/b"] { put(name, "x", mode: 0) })
+    expect run_command("t") == CommandResult {
+      exit_code: 1,
+      stdout: "total: 2 files examined, 0 groups, 0 new links, freed 0 bytes, 2 problems\n",
+      stderr: "samefile: a: access is denied\nsamefile: b: access is denied\n",
+    }
   })
 }
 

@@ -23,16 +23,22 @@ pub port Report {
 }
 
 // Prints each group and problem as it comes, and keeps the totals.
-pub type Printer { groups: Int = 0, names: Int = 0, freed: Int = 0, pub readonly problems: Int = 0 }
+pub type Printer {
+  is_dry_run: Bool,
+  groups: Int = 0,
+  names: Int = 0,
+  freed: Int = 0,
+  pub readonly problems: Int = 0,
+}
 
-pub fn Printer.new() -> Printer { Printer {} }
+pub fn Printer.new(is_dry_run: Bool = false) -> Printer { Printer { is_dry_run } }
 
 pub Printer is Report {
   fn group(edit self, group: Group) {
     @groups += 1
     @names += group.joined.sum(each => each.names.size)
     @freed += group.freed()
-    Console.print("group {@groups}: size {amount(group.size)}, would free {amount(group.freed())}")
+    Console.print("group {@groups}: size {amount(group.size)}, {@savings(group.freed())}")
     for name in group.kept { Console.print("  keep  {printable(name)}") }
     for joined in group.joined.sorted_by(each => each.names) {
       note = if joined.freed is none { "  (not freed: this copy has other links)" } else { "" }
@@ -51,11 +57,15 @@ pub fn Printer.print_totals(self, files: Size) {
     "{files.with_noun("file", "files")} examined",
     @groups.with_noun("group", "groups"),
     @names.with_noun("new link", "new links"),
-    "would free {amount(@freed)}",
+    @savings(@freed),
   ]
 
   if @problems > 0 { parts.push(@problems.with_noun("problem", "problems")) }
   Console.print("total: {parts.join(", ")}")
+}
+
+fn Printer.savings(self, bytes: Int) -> Text {
+  "{if @is_dry_run { "would free" } else { "freed" }} {amount(bytes)}"
 }
 
 fn amount(bytes: Int) -> Text {

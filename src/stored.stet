@@ -33,3 +33,8 @@ pub fn is_unchanged(now: Metadata, before: Metadata) -> Bool {
 
 // The space that the file takes on the disk, which is less than its size if it's sparse.
 pub fn stored_bytes(file: Metadata) -> Int { file.blocks * 512 }
+
+// The bytes that are freed when `file` loses one link, or none if it has others.
+pub fn freed_by_unlinking(file: Metadata) -> Int? {
+  if file.links == 1 { stored_bytes(file) } else { none }
+}
