@@ -85,9 +85,15 @@ fn offer(
 fn move_names(top: io.Folder, survivor: Opened, file: StoredFile, edit group: Group) -> Outcome {
   var joined = Joined { names: [], freed: none }, outcome = Outcome.finished
   for index, name in file.names {
-    last_seen = relink.relink(survivor, Place.find(top, name), file.seen) catch problem {
-      Report.problem(problem.name, problem.reason)
-      if not is_about(problem, survivor) { continue }
+    last_seen = relink.relink(survivor, Place.find(top, name), file.seen) catch failure {
+      match failure {
+        relink.LinkLimit(_) => group.is_full = true
+        Problem(problem) => {
+          Report.problem(problem.name, problem.reason)
+          if not is_about(problem, survivor) { continue }
+        }
+      }
+
       outcome = :turned_away(StoredFile { seen: file.seen, names: file.names[index..] })
       break
     }

@@ -1,6 +1,6 @@
 import file_details
 import system { FakeDisk }
-import unix { FileControl, FileInfo }
+import unix { FileControl, FileInfo, SystemError }
 import ./report { Reason }
 import ./scan
 import ./trees { link, marked, put, stat }
@@ -82,4 +82,141 @@ test "a survivor that can't be made durable isn't used" {
   join_tree(() => { Fs.failing_syncs = 1 })
   expect groups_reported() == ["b < c"]
   expect problems_reported() == ["a"] and stat("t/a").links == 1
+}
+
+// A disk on which a file can have only `limit` links.
+type LimitedLinks { limit: Int }
+
+LimitedLinks is FileControl {
+  fn link_in(
+    self,
+    from_folder: system.OpenFile,
+    from: [u8],
+    to_folder: system.OpenFile,
+    to: [u8],
+  ) -> FileControl.link_in {
+    if FileInfo.stat(:below(from_folder.id(), from), false) is :ok(file) and file.links >= @limit {
+      FileInfo.take_cause.answer_next(SystemError { number: 31 })
+      return :failed(:invalid)
+    }
+
+    FileControl.link_in(from_folder, from, to_folder, to)
+  }
+
+  forward swap_in,
+    remove_in,
+    check_write_access_in,
+    reopen,
+    open_append,
+    append,
+    set_crash_log,
+    set_crash_file,
+    make_pipe_in,
+    remove_folder_in,
+    rename_new_in,
+    symlink_in,
+    any_link_in,
+    chmod_in,
+    chown_in,
+    set_times_in,
+    flock,
+    sync_filesystem,
+    send_to_drive,
+    set_attribute,
+    clone_file
+}
+
+test "a new group starts when the file system refuses more links" {
+  for name in "abcdefg".chars { put("t/{name}", "x") }
+  with FileControl = LimitedLinks { limit: 3 } {
+    join_tree(() => {})
+  }
+
+  expect groups_reported() == ["a < g f", "b < e d"]
+  expect Report.group.calls.all(call => call.args.group.is_full)
+  expect problems_reported() == []
+}
+
+test "a copy whose names go to two groups is freed in the second" {
+  for name in ["a", "b", "c"] {
+    put("t/{name}1", "x")
+    link("t/{name}1", "t/{name}2")
+  }
+
+  with FileControl = LimitedLinks { limit: 3 } {
+    join_tree(() => {})
+  }
+
+  expect groups_reported() == ["a1 a2 < c1", "b1 b2 < c2"]
+  expect Report.group.calls.map(call => call.args.group.freed()) == [0, 512]
+}
+
+// The large ones have the same samples.
+type Contents = small | large | edited | edited_again
+type Access = usual | other_mode | other_user
+type NameCount = Int where 1 <= it <= 3
+type Limit = Int where 4 <= it <= 12
+data Planned { contents: Contents, access: Access, names: NameCount, is_backed_up: Bool }
+
+fn Planned.bytes(self) -> List<u8> {
+  if @contents == :small { [1] } else { marked(16_384, 4096 + Int(@contents)) }
+}
+
+fn Planned.mode(self) -> Int {
+  if @access == :other_mode { 0o600 } else { 0o644 }
+}
+
+fn Planned.user(self) -> Int {
+  if @access == :other_user { 7 } else { 0 }
+}
+
+fn bytes_on_disk(names: [Text]) -> Int {
+  Map.of(names, name => (stat(name).inode, stat(name).blocks)).values().sum() * 512
+}
+
+// Checks the outcome against the spec's words, without choosing survivors itself.
+test "any tree keeps its names, and ends up in the least space" (
+  plan: List<Planned>,
+  limit: Limit,
+) {
+  io.make_folders("t")
+  var inside = Map<Text, Planned>(), outside = Map<Text, Planned>()
+  for index, planned in plan.first_items(24) {
+    first = "t/0/{index}"
+    put(first, planned.bytes(), mode: planned.mode(), user: planned.user())
+    for folder in 1..planned.names { link(first, "t/{folder}/{index}") }
+    for folder in 0..planned.names { inside["t/{folder}/{index}"] = planned }
+    if planned.is_backed_up {
+      link(first, "backup/{index}")
+      outside["backup/{index}"] = planned
+    }
+  }
+
+  every_name = inside.keys() + outside.keys()
+  bytes_before = bytes_on_disk(every_name)
+  outside_inodes = outside.keys().map(name => stat(name).inode)
+  with FileControl = LimitedLinks { limit } {
+    join_tree(() => {})
+  }
+
+  expect problems_reported() == []
+  expect io.walk("t", _ => true).count(entry => entry.stat.kind == :file) == inside.size
+  expect outside.keys().map(name => stat(name).inode) == outside_inodes
+  expect Report.group.calls.sum(call => call.args.group.freed())
+    == bytes_before - bytes_on_disk(every_name)
+  for name, planned in inside {
+    expect trees.read(name) == planned.bytes()
+    expect (stat(name).mode, stat(name).user) == (planned.mode(), planned.user())
+
+    // The files that are backed up stay anyway. Only the names that don't fit there need others.
+    alike = inside.filter(
+      (_, other) => (other.contents, other.access) == (planned.contents, planned.access)
+    )
+    backups = outside.count(
+      (_, other) => (other.contents, other.access) == (planned.contents, planned.access)
+    )
+    inodes = Set.of(alike.keys().map(other => stat(other).inode))
+    needed = max(alike.size - backups * (limit - 1), 0).ceil_div(limit)
+    expect inodes.count(inode => not outside_inodes.has(inode)) == needed
+  }
 }

@@ -1,11 +1,16 @@
 // The only code that changes the tree. A real name is never removed. The survivor is linked to a
 // spare name beside it, and one atomic step then gives the real name to that link.
 import system { raw_name_bytes }
-import unix { FileControl, Metadata }
+import unix { FileControl, FileInfo, Metadata }
 import ./compare { Opened }
 import ./places { Place }
 import ./spares { SpareName }
 import ./stored { is_unchanged }
+
+const too_many_links = 31  // EMLINK
+
+// The survivor has as many links as its file system allows.
+pub data LinkLimit {}
 
 // Makes `target` a name of the survivor, if it still leads to the file that was `compared`.
 // Returns that file's metadata from just before it lost this link.
@@ -22,7 +27,9 @@ pub fn relink(survivor: Opened, target: Place, compared: Metadata) -> Metadata {
 fn link_to_spare(survivor: Place, target: Place, spare: SpareName) {
   folder = target.folder().handle
   from = raw_name_bytes(survivor.name)
+  FileInfo.forget_causes()
   :failed(cause) = FileControl.link_in(survivor.folder().handle, from, folder, spare) else return
+  if FileInfo.take_cause(cause)?.number == too_many_links { fail LinkLimit {} }
 
   // Either end may be at fault. The survivor is if it's gone, or if it's protected against links.
   is_survivor_at_fault = cause == :missing

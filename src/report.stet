@@ -12,8 +12,9 @@ pub data Problem { name: Text, reason: Reason }
 // has a link.
 pub data Joined { names: List<Text>, freed: Int? }
 
-// A survivor, with the names that it had in the tree and the copies that were joined to it.
-pub data Group { size: Int, kept: List<Text>, joined: List<Joined> = [] }
+// A survivor, with the names that it had in the tree and the copies that were joined to it. It's
+// full if the file system refused another link.
+pub data Group { size: Int, kept: List<Text>, joined: List<Joined> = [], is_full: Bool = false }
 
 pub fn Group.freed(self) -> Int { @joined.sum(each => each.freed else 0) }
 
@@ -43,6 +44,10 @@ pub Printer is Report {
     for joined in group.joined.sorted_by(each => each.names) {
       note = if joined.freed is none { "  (not freed: this copy has other links)" } else { "" }
       for name in joined.names { Console.print("  link  {printable(name)}{note}") }
+    }
+
+    if group.is_full {
+      Console.print("  full: the file system refused more links to this file")
     }
   }
 

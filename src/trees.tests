@@ -35,3 +35,5 @@ pub fn set_attribute(name: Str, attribute: Str, value: [u8]) {
 pub fn marked(size: Size, at: Size) -> List<u8> {
   List.filled_by(size, index => if index == at { u8(1) } else { u8(0) })
 }
+
+pub fn read(name: Str) -> List<u8> { io.read(path_of(name)) }
