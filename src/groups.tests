@@ -18,7 +18,7 @@ with Fs, Disk, FileInfo, FileControl = FakeDisk.new(), Report = Silent {}
 // Scans t, calls `meanwhile`, and joins what the scan found.
 fn join_tree(meanwhile: fn() fails io.Error) {
   top = io.Folder.open_to_edit("t")
-  sets = candidates.narrow(top, scan.scan(top))
+  sets = candidates.narrow(top, scan.scan(top).files)
   meanwhile()
   for set in sets { join(top, set, is_dry_run: false) }
 }

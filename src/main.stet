@@ -5,6 +5,7 @@ import cli
 import io
 import ./candidates
 import ./groups
+import ./leftovers
 import ./report { Printer, Report }
 import ./scan
 
@@ -16,17 +17,29 @@ data Options {
 
 Options is cli.Cli { folder as "FOLDER", is_dry_run as "-n --dry-run" }
 
+// Returns the number of files that it examined.
+fn join_tree(top: io.Folder, is_dry_run: Bool) -> Size {
+  tree = scan.scan(top)
+  examined = tree.files.size
+  spare_paths = leftovers.find(tree.files)
+  for set in candidates.narrow(top, take tree.files) { groups.join(top, set, is_dry_run) }
+  if is_dry_run { return examined }
+
+  leftovers.remove(top, spare_paths)
+
+  // Until then, a power failure could bring back the copies that were reported as freed.
+  for path in tree.disks {
+    top.sync_tree(path) catch e { Report.problem(path, :failed(e.reason)) }
+  }
+
+  examined
+}
+
 fn run(options: Options) -> u8 {
   path = options.folder.path()
   top = if options.is_dry_run { io.Folder.open_to_read(path) } else { io.Folder.open_to_edit(path) }
   var printer = Printer.new(options.is_dry_run)
-  examined = with Report = edit printer {
-    files = scan.scan(top)
-    count = files.size
-    for set in candidates.narrow(top, files) { groups.join(top, set, options.is_dry_run) }
-    count
-  }
-
+  examined = with Report = edit printer { join_tree(top, options.is_dry_run) }
   printer.print_totals(examined)
   if printer.problems == 0 { 0 } else { 1 }
 }

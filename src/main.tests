@@ -1,6 +1,7 @@
 // These tests run the real main on a simulated machine.
+import file_details
 import server/scenarios { CommandResult, main_host, run_command }
-import ./trees { link, put }
+import ./trees { link, put, read, stat }
 
 fn with_tool(scene: fn()) { scenarios.run(main, autostart: false, scene) }
 
@@ -58,5 +59,78 @@ test "a run that can't start exits with 2" with scenarios {
       == CommandResult { exit_code: 2, stderr: "samefile: \"t\": no such file or folder\n" }
     expect run_command("").exit_code == 2
     expect run_command("--help").stdout.contains("usage")
+  })
+}
+
+fn files_in_tree() -> List<Text> {
+  on_disk(() => {
+    io.walk("t", _ => true).filter(entry => entry.stat.kind == :file).map(entry => entry.name)
+  })
+}
+
+test "a leftover spare name is removed only if its bytes have another name" with scenarios {
+  with_tool(() => {
+    on_disk(() => {
+      put("t/a", "x")
+      link("t/a", "t/.samefile-0000000000000001.spare")
+      put("t/sub/.samefile-0000000000000002.spare", "x")
+      put("t/.samefile-0000000000000003.spare", "only here")
+      link("t/a", "t/.samefile-mine.spare")
+    })
+
+    expect run_command("-n t").exit_code == 0 and files_in_tree().size == 5
+    result = run_command("t")
+    expect result.exit_code == 1 and result.stderr.contains("3.spare: an earlier run left this")
+    expect files_in_tree() == [".samefile-0000000000000003.spare", ".samefile-mine.spare", "a"]
+  })
+}
+
+const copies: List<Text> = ["t/a", "t/a2", "t/sub/b", "t/sub/b2"]
+
+fn put_copies() {
+  for name in ["t/a", "t/sub/b"] {
+    put(name, "precious")
+    link(name, "{name}2")
+  }
+
+  io.sync_tree("t")
+}
+
+fn expect_copies_are_intact() {
+  expect on_disk(() => copies.map(name => read(name))).all(bytes => bytes == "precious".bytes)
+}
+
+fn expect_copies_are_joined() {
+  expect_copies_are_intact()
+  expect on_disk(() => copies.all(name => stat(name).is_same_file(stat("t/a"))))
+  expect files_in_tree().map(name => "t/{name}") == copies
+}
+
+test "after a kill, a power loss or a failing disk, no name is lost, and a rerun finishes"
+    with scenarios {
+  with_tool(() => {
+    supports_swaps = each(true, false)
+    main_host().edit_disk(disk => { disk.supports_swaps = supports_swaps })
+    on_disk(put_copies)
+    simulate(() => { _ = run_command("t") })
+    expect_copies_are_intact()
+    expect run_command("t").exit_code == 0
+    expect_copies_are_joined()
+  })
+}
+
+test "a survivor that was only in memory doesn't take the copies' bytes with it" with scenarios {
+  with_tool(() => {
+    on_disk(() => {
+      put("t/b", "precious")
+      io.open_to_write("t/a").add("precious")
+      file_details.chmod("t/a", 0o644)
+      link("t/a", "t/a2")
+    })
+
+    expect run_command("t").stdout.contains("link  b")
+    on_disk(() => io.sync("t"))
+    main_host().edit_disk(disk => disk.restart(each(0..10)))
+    expect on_disk(() => read("t/b")) == "precious".bytes
   })
 }

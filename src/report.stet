@@ -3,7 +3,7 @@ import printf
 import system { FsError }
 
 // Why a name was left as it was.
-pub type Reason = failed(FsError) | changed | being_written | spare_left(Text)
+pub type Reason = failed(FsError) | changed | being_written | spare_left(Text) | unmatched_spare
 
 // `name` is the path, below the top of the tree, of the file that is at fault.
 pub data Problem { name: Text, reason: Reason }
@@ -84,8 +84,11 @@ fn explain(reason: Reason) -> Text {
     :changed => "it changed during the run"
     :being_written => "a program has it open for writing"
     :spare_left(spare) => "the temporary name {spare} is still in its folder"
+    :unmatched_spare => "an earlier run left this, and it was kept because it has no other name"
   }
 }
 
 // Other people chose these names, so one mustn't be able to forge a line of the report.
-fn printable(name: Str) -> Text { printf.replace_control_chars(name) }
+fn printable(name: Str) -> Text {
+  if name == "" { "." } else { printf.replace_control_chars(name) }
+}

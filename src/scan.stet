@@ -7,14 +7,18 @@ import unix { Metadata }
 import ./report { Report }
 import ./stored { StoredFile }
 
+// `files` are in the order of their first names. `disks` has the first folder found on each disk.
+pub data Tree { files: List<StoredFile>, disks: List<Text> }
+
 type Inventory {
   files: Map<(Int, Int), StoredFile> = Map(),  // by device and inode
   folders: Set<(Int, Int)> = Set(),
+  disks: Map<Int, Text> = Map(),  // by device
 }
 
-// Returns the regular files below `top`, in the order of their first names. It follows no symbolic
-// link, and reports and leaves out what it can't examine.
-pub fn scan(top: io.Folder) -> List<StoredFile> {
+// Finds the regular files below `top`. It follows no symbolic link, and reports and leaves out what
+// it can't examine.
+pub fn scan(top: io.Folder) -> Tree {
   var inventory = Inventory {}
   _ = inventory.add("", file_details.metadata_of(top))
   file_trees.walk_in(top, entry => {
@@ -30,7 +34,7 @@ pub fn scan(top: io.Folder) -> List<StoredFile> {
     if found is some(seen) { inventory.add(name, seen) } else { :skip }
   })
 
-  inventory.files.values()
+  Tree { files: inventory.files.values(), disks: inventory.disks.values() }
 }
 
 fn Inventory.add(edit self, name: Str, seen: Metadata) -> file_trees.WalkAction {
@@ -39,6 +43,7 @@ fn Inventory.add(edit self, name: Str, seen: Metadata) -> file_trees.WalkAction 
   // A bind mount can show one folder twice. Counting its names twice would hide outside links.
   if seen.kind == :folder and not @folders.has(id) {
     @folders.add(id)
+    if not @disks.has(seen.device) { @disks[seen.device] = name }
     return :enter
   }
 

@@ -5,7 +5,9 @@ import ./trees { link, put }
 
 with Fs, Disk, FileInfo, FileControl = FakeDisk.new(), Report = Printer.new()
 
-fn names_found() -> List<List<Text>> { scan(io.Folder.open_to_read("t")).map(file => file.names) }
+fn names_found() -> List<List<Text>> {
+  scan(io.Folder.open_to_read("t")).files.map(file => file.names)
+}
 
 test "the names of one stored file are gathered" {
   put("t/a", "x")
@@ -37,4 +39,10 @@ test "a folder that is mounted twice is entered once" {
   var inventory = Inventory {}
   expect inventory.add("first", trees.stat("t")) == :enter
   expect inventory.add("second", trees.stat("t")) == :skip
+}
+
+test "each disk in the tree is found" {
+  put("t/mounted/sub/a", "x")
+  Fs.mount("t/mounted")
+  expect scan(io.Folder.open_to_read("t")).disks == ["", "mounted"]
 }
