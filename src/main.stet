@@ -35,9 +35,16 @@ fn join_tree(top: io.Folder, is_dry_run: Bool) -> Size {
   examined
 }
 
+// Keeps a second run out of the same folder. It's a courtesy: each step checks what it acts on, so
+// runs that overlap do no harm, and a file system without locks can go without.
+fn lock(top: io.Folder) -> io.Lock? {
+  top.lock(wait: 0s) catch io.Error { reason: :unsupported, .. } { none }
+}
+
 fn run(options: Options) -> u8 {
   path = options.folder.path()
   top = if options.is_dry_run { io.Folder.open_to_read(path) } else { io.Folder.open_to_edit(path) }
+  _lock = if options.is_dry_run { none } else { lock(top) }
   var printer = Printer.new(options.is_dry_run)
   examined = with Report = edit printer { join_tree(top, options.is_dry_run) }
   printer.print_totals(examined)

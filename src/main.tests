@@ -1,6 +1,9 @@
 // These tests run the real main on a simulated machine.
 import file_details
-import server/scenarios { CommandResult, main_host, run_command }
+import sim
+import server/scenarios {
+  CommandResult, check_concurrent, main_host, read_file, run_command, write_file,
+}
 import ./trees { link, put, read, stat }
 
 fn with_tool(scene: fn()) { scenarios.run(main, autostart: false, scene) }
@@ -132,5 +135,99 @@ test "a survivor that was only in memory doesn't take the copies' bytes with it"
     on_disk(() => io.sync("t"))
     main_host().edit_disk(disk => disk.restart(each(0..10)))
     expect on_disk(() => read("t/b")) == "precious".bytes
+  })
+}
+
+// Runs the tool on t, and calls `meanwhile` just before one of its file operations. The test is
+// repeated for each of them. Returns none if the tool had ended by then.
+fn run_interrupted(meanwhile: concurrent fn()) -> CommandResult? {
+  operation = each(1..=150)
+  (result, was_called) = sim.pause_at_file_operation(
+    operation,
+    1m,
+    () => run_command("t"),
+    _ => {
+      meanwhile()
+      true
+    },
+  )
+
+  if operation == 150 { expect was_called is none }  // So no operation was left out.
+  if was_called is none { none } else { result }
+}
+
+test "every name has its bytes at every moment" with scenarios {
+  with_tool(() => {
+    supports_swaps = each(true, false)
+    main_host().edit_disk(disk => { disk.supports_swaps = supports_swaps })
+    on_disk(put_copies)
+    _ = run_interrupted(expect_copies_are_intact)
+    expect_copies_are_joined()
+  })
+}
+
+fn total_freed(result: CommandResult) -> Int {
+  words = (result.stdout.lines().last() else "").words().list()
+  at = words.find("freed") else panic("the report has no total")
+  words[at + 1].to_int() else panic("the total isn't a small number")
+}
+
+fn put_pair() {
+  for name in ["t/a", "t/b"] { put(name, "old") }
+}
+
+test "a file that's saved during a run keeps its new bytes, and the other its old" with scenarios {
+  with_tool(() => {
+    on_disk(put_pair)
+    (saved, other) = each(("t/a", "t/b"), ("t/b", "t/a"))
+    _ = run_interrupted(() => on_disk(() => put(saved, "new"))) else return
+    expect on_disk(() => (read(saved), read(other))) == ("new".bytes, "old".bytes)
+    expect files_in_tree() == ["a", "b"]
+  })
+}
+
+test "a write in place during a run isn't lost" with scenarios {
+  with_tool(() => {
+    on_disk(put_pair)
+    _ = run_interrupted(() => on_disk(() => io.open_to_write("t/b").write_at(0, "new"))) else return
+    expect on_disk(() => read("t/b")) == "new".bytes
+    expect files_in_tree() == ["a", "b"]
+  })
+}
+
+test "a file that's removed during a run doesn't come back" with scenarios {
+  with_tool(() => {
+    on_disk(put_pair)
+    _ = run_interrupted(() => on_disk(() => io.remove("t/b"))) else return
+    expect files_in_tree() == ["a"]
+  })
+}
+
+test "a copy that gets an outside link during a run isn't counted" with scenarios {
+  with_tool(() => {
+    on_disk(put_pair)
+    result = run_interrupted(() => on_disk(() => link("t/b", "backup"))) else return
+    is_one_left = on_disk(() => stat("backup").is_same_file(stat("t/a")))
+    expect total_freed(result) == if is_one_left { 512 } else { 0 }
+  })
+}
+
+test "two runs on one folder act as if one ran after the other" with scenarios {
+  with_tool(() => {
+    on_disk(put_copies)
+    check_concurrent("t", "t", busy: ["busy"])
+  })
+}
+
+test "runs on a folder and on its subfolder at once lose nothing" with scenarios {
+  with_tool(() => {
+    names = ["t/sub/a", "t/sub/b"]
+    on_disk(() => for name in names { put(name, "old") })
+    outer = run_interrupted(() => { write_file("freed", "{total_freed(run_command("t/sub"))}") })
+      else return
+    expect read_file("freed")?.to_int() is some(inner) and inner + total_freed(outer) <= 512
+    expect run_command("t").exit_code == 0
+    expect on_disk(() => names.map(name => read(name))) == ["old".bytes, "old".bytes]
+    expect files_in_tree() == ["sub/a", "sub/b"]
   })
 }
