@@ -2,6 +2,7 @@
 import cores
 import io
 import system { FsError }
+import tasks
 import ./contents
 import ./report { Report }
 import ./stored { StoredFile, Traits, traits_of }
@@ -15,10 +16,7 @@ pub fn narrow(top: io.Folder, take files: List<StoredFile>) -> List<List<StoredF
   for file in files { counts.increment(traits_of(file.seen)) }
   files.retain(file => file.seen.size > 0 and counts[traits_of(file.seen)] > 1)
 
-  readings = cores.map(files, file => {
-    Reading.hashed(contents.fingerprint(top.open(file.name()))) catch e { :unreadable(e.reason) }
-  })
-
+  readings = cores.map(files, file => read(top, file, contents.fingerprint))
   sets_that_agree(files, readings)
 }
 
@@ -26,11 +24,13 @@ pub fn narrow(top: io.Folder, take files: List<StoredFile>) -> List<List<StoredF
 // this, a set of near copies would have each file compared with every other.
 pub fn divide(top: io.Folder, take files: List<StoredFile>) -> List<List<StoredFile>> {
   if files.size < 2 { return [] }
-  readings = files.map(file => {
-    Reading.hashed(contents.digest(top.open(file.name()))) catch e { :unreadable(e.reason) }
-  })
-
+  readings = files.map(file => read(top, file, contents.digest))
   sets_that_agree(files, readings)
+}
+
+fn read(top: io.Folder, file: StoredFile, hash: fn(io.File) -> u64 fails io.Error) -> Reading {
+  if not tasks.yield_now() { return :unreadable(:canceled) }
+  Reading.hashed(hash(top.open(file.name()))) catch e { :unreadable(e.reason) }
 }
 
 fn sets_that_agree(take files: List<StoredFile>, readings: [Reading]) -> List<List<StoredFile>> {

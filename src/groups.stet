@@ -1,5 +1,6 @@
 // Sorts a set of candidates into groups, each of which shares one survivor.
 import io
+import tasks
 import ./candidates
 import ./compare { Opened }
 import ./places { Place }
@@ -12,12 +13,12 @@ import ./survivors
 // and the file has the names that are left for the next one.
 type Outcome = finished | different | turned_away(StoredFile)
 
-// Joins the identical files among `set`, and reports each group.
+// Joins the identical files among `set`, and reports each group. It stops early if it's canceled.
 pub fn join(top: io.Folder, set: [StoredFile], is_dry_run: Bool) {
   var pending: List<List<StoredFile>> = [survivors.best_first(set)]
   while pending.pop() is some(ranked) {
     var queue = Deque.of(ranked)
-    while queue.size > 1 {
+    while queue.size > 1 and tasks.yield_now() {
       var different = fill_group(top, edit queue, is_dry_run)
       different.reverse()
       if queue.is_empty() {
@@ -42,7 +43,7 @@ fn fill_group(top: io.Folder, edit queue: Deque<StoredFile>, is_dry_run: Bool) -
   }
 
   var group = Group { size: best.seen.size, kept: best.names }, different = List<StoredFile>()
-  while queue.pop_back() is some(file) {
+  while tasks.yield_now() and queue.pop_back() is some(file) {
     match offer(top, survivor, file, is_dry_run, edit group) {
       :finished => {}
       :different => different.push(file)
@@ -85,6 +86,7 @@ fn offer(
 fn move_names(top: io.Folder, survivor: Opened, file: StoredFile, edit group: Group) -> Outcome {
   var joined = Joined { names: [], freed: none }, outcome = Outcome.finished
   for index, name in file.names {
+    if not tasks.yield_now() { break }
     last_seen = relink.relink(survivor, Place.find(top, name), file.seen) catch failure {
       match failure {
         relink.LinkLimit(_) => group.is_full = true

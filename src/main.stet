@@ -3,6 +3,8 @@
 // Joins the identical files below a folder as hard links, and reports the space that this frees.
 import cli
 import io
+import sockets
+import tasks
 import ./candidates
 import ./groups
 import ./leftovers
@@ -17,22 +19,23 @@ data Options {
 
 Options is cli.Cli { folder as "FOLDER", is_dry_run as "-n --dry-run" }
 
-// Returns the number of files that it examined.
-fn join_tree(top: io.Folder, is_dry_run: Bool) -> Size {
-  tree = scan.scan(top)
-  examined = tree.files.size
-  spare_paths = leftovers.find(tree.files)
-  for set in candidates.narrow(top, take tree.files) { groups.join(top, set, is_dry_run) }
-  if is_dry_run { return examined }
+// How long a run has to finish its current name and its report, after a signal.
+const grace = 30s
 
+fn join_tree(top: io.Folder, take tree: scan.Tree, is_dry_run: Bool) {
+  spare_paths = leftovers.find(tree.files)
+  for set in candidates.narrow(top, take tree.files) {
+    if tasks.is_canceled() { return }
+    groups.join(top, set, is_dry_run)
+  }
+
+  if is_dry_run or tasks.is_canceled() { return }
   leftovers.remove(top, spare_paths)
 
-  // Until then, a power failure could bring back the copies that were reported as freed.
+  // Until this, a power failure could bring back the copies that were reported as freed.
   for path in tree.disks {
     top.sync_tree(path) catch e { Report.problem(path, :failed(e.reason)) }
   }
-
-  examined
 }
 
 // Keeps a second run out of the same folder. It's a courtesy: each step checks what it acts on, so
@@ -46,8 +49,16 @@ fn run(options: Options) -> u8 {
   top = if options.is_dry_run { io.Folder.open_to_read(path) } else { io.Folder.open_to_edit(path) }
   _lock = if options.is_dry_run { none } else { lock(top) }
   var printer = Printer.new(options.is_dry_run)
-  examined = with Report = edit printer { join_tree(top, options.is_dry_run) }
-  printer.print_totals(examined)
+  tree = with Report = edit printer { scan.scan(top) }
+  examined = tree.files.size
+
+  // A signal stops the work between two names, so it leaves no spare name and a true report.
+  (_, received) = sockets.until_signal([:int, :term, :hup], grace, () => {
+    with Report = edit printer { join_tree(top, tree, options.is_dry_run) }
+  })
+
+  printer.print_totals(examined, was_stopped: received is not none)
+  if received is some(signal) { Signals.exit_with_signal(signal) }
   if printer.problems == 0 { 0 } else { 1 }
 }
 

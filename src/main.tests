@@ -231,3 +231,22 @@ test "runs on a folder and on its subfolder at once lose nothing" with scenarios
     expect files_in_tree() == ["sub/a", "sub/b"]
   })
 }
+
+test "a signal leaves no spare name, and a report of what was done" with scenarios {
+  with_tool(() => {
+    on_disk(put_copies)
+    operation = each(1..=150)
+    process = scenarios.start_command("t")
+    (code, _) = sim.pause_at_file_operation(
+      operation,
+      1m,
+      () => process.wait_for_exit(1h),
+      _ => process.signal(:term),
+    )
+    expect_copies_are_intact()
+    expect files_in_tree().map(name => "t/{name}") == copies
+    moved = on_disk(() => stat("t/a").links) - 2
+    expect process.stdout().count("  link  ") == moved and process.stderr() == ""
+    expect code == 143 or (code == 0 and moved == 2)
+  })
+}

@@ -52,12 +52,14 @@ pub Printer is Report {
   }
 
   fn problem(edit self, name: Str, reason: Reason) {
+    // A signal cut a read short. That's no fault of the file's, and the totals mention it.
+    if reason == :failed(:canceled) { return }
     @problems += 1
     Log.line("samefile: {system.unquoted_line("{printable(name)}: {explain(reason)}")}")
   }
 }
 
-pub fn Printer.print_totals(self, files: Size) {
+pub fn Printer.print_totals(self, files: Size, was_stopped: Bool) {
   var parts: List<Text> = [
     "{files.with_noun("file", "files")} examined",
     @groups.with_noun("group", "groups"),
@@ -66,6 +68,7 @@ pub fn Printer.print_totals(self, files: Size) {
   ]
 
   if @problems > 0 { parts.push(@problems.with_noun("problem", "problems")) }
+  if was_stopped { parts.push("stopped early") }
   Console.print("total: {parts.join(", ")}")
 }
 
