@@ -24,6 +24,22 @@ pub fn Opened.sync(self) {
 // Whether the files have the same traits, attributes and bytes. Fails with a Problem that names
 // one of them if it can't be read, has changed since the scan, or is being written.
 pub fn are_identical(first: Opened, second: Opened) -> Bool {
+  claim never uses files except [files.read]
+  claim if succeeds and result {
+    first.seen.user == second.seen.user
+      and first.seen.group == second.seen.group
+      and first.seen.mode == second.seen.mode
+  }
+
+  claim every left: List<u8>, right: List<u8> {
+    if succeeds
+        and result
+        and io.holds(first.file.name, left)
+        and io.holds(second.file.name, right) {
+      left == right
+    }
+  }
+
   first_before = first.confirm()
   second_before = second.confirm()
   is_match = traits_of(first.seen) == traits_of(second.seen)
@@ -37,10 +53,24 @@ pub fn are_identical(first: Opened, second: Opened) -> Bool {
 }
 
 fn have_same_bytes(first: Opened, second: Opened) -> Bool {
+  claim never uses files except [files.read]
+  claim every a: List<u8>, b: List<u8> {
+    if succeeds and io.holds(first.file.name, a) and io.holds(second.file.name, b) {
+      result == (a == b)
+    }
+  }
+
   // The extra byte lets one read find the end of a small file.
   size = first.seen.size.clamp(0, chunk_bytes - 1) + 1
   var left = List.filled(size, u8(0)), right = List.filled(size, u8(0)), at = 0
   loop {
+    invariant left.size == size and right.size == size and at >= 0
+    invariant every a: List<u8>, b: List<u8> {
+      if io.holds(first.file.name, a) and io.holds(second.file.name, b) {
+        at <= a.size and at <= b.size and a[..at] == b[..at]
+      }
+    }
+
     left_count = first.read_at(at, edit left)
     right_count = second.read_at(at, edit right)
     if left[..left_count] != right[..right_count] { return false }

@@ -8,7 +8,17 @@ import ./stored { StoredFile }
 // 4. The oldest is likeliest to be the original.
 // A tie keeps the order of the scan.
 pub fn best_first(files: [StoredFile]) -> List<StoredFile> {
+  claim is_permutation(result, files)
+
+  // No other survivor would leave more to free.
+  claim every file in files { given_up_by_keeping(result[0]) <= given_up_by_keeping(file) }
+
   files.sorted_by(file => {
     (not file.has_outside_link(), file.seen.blocks, -file.seen.links, file.seen.modified)
   })
+}
+
+// The blocks that could have been freed if another file had survived.
+spec fn given_up_by_keeping(file: StoredFile) -> Int {
+  if file.seen.links > file.names.size { 0 } else { max(file.seen.blocks, 0) }
 }
