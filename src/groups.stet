@@ -66,6 +66,12 @@ fn offer(
   is_dry_run: Bool,
   edit group: Group,
 ) -> Outcome {
+  claim before relink.relink(kept, _, compared) {
+    last compare.are_identical(first, second) returned true
+      and first.seen == kept.seen
+      and second.seen == compared
+  }
+
   {
     // The copy is closed again after this line. NFS can't replace an open file in one step.
     if not compare.are_identical(survivor, compare.open(top, file)) { return :different }
@@ -84,6 +90,12 @@ fn offer(
 
 // Gives each name of `file` to the survivor, and adds those that moved to `group`.
 fn move_names(top: io.Folder, survivor: Opened, file: StoredFile, edit group: Group) -> Outcome {
+  // Space is counted only for a file that had no link but the one that was taken from it.
+  claim group.freed() == (old group).freed()
+    or (any relink.relink(_, _, _) returned last_seen {
+      last_seen.links == 1 and group.freed() == (old group).freed() + last_seen.blocks * 512
+    })
+
   var joined = Joined { names: [], freed: none }, outcome = Outcome.finished
   for index, name in file.names {
     if not tasks.yield_now() { break }
@@ -112,6 +124,8 @@ fn is_about(problem: Problem, survivor: Opened) -> Bool { problem.name == surviv
 
 // What joining a copy would achieve.
 fn forecast(file: StoredFile) -> Joined {
+  claim (result.freed is none) == (file.seen.links > file.names.size)
+
   freed = if file.has_outside_link() { none } else { some(stored_bytes(file.seen)) }
   Joined { names: file.names, freed }
 }

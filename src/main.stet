@@ -5,11 +5,42 @@ import cli
 import io
 import sockets
 import tasks
+import unix { FileControl }
 import ./candidates
 import ./groups
 import ./leftovers
+import ./relink
 import ./report { Printer, Report }
 import ./scan
+
+// No real name is ever missing: only spare names are made, removed or renamed away, and a swap
+// leaves both of its names in place.
+claim before FileControl.link_in(_, _, _, made) { is_temporary(made) }
+claim before FileControl.remove_in(_, removed) { is_temporary(removed) }
+claim before io.Folder.rename(_, from, _, _, _) { is_temporary(from.bytes) }
+
+spec fn is_temporary(name: [u8]) -> Bool {
+  name.starts_with(".samefile-") and name.ends_with(".spare")
+}
+
+// Nothing else changes a file, so no file's bytes, owner or mode are ever written.
+claim never uses files except [
+  files.read,
+  io.Folder.open_to_edit,
+  io.Folder.lock,
+  io.File.sync,
+  io.Folder.sync_tree,
+  FileControl.check_write_access_in,
+  FileControl.link_in,
+  FileControl.swap_in,
+  FileControl.remove_in,
+  io.Folder.rename,
+]
+
+// A name can be replaced only by way of the comparison in `offer`.
+claim never uses FileControl.swap_in except [relink.relink]
+claim never uses io.Folder.rename except [relink.relink]
+claim never uses relink.relink except [groups.offer]
 
 // Joins identical files as hard links, and reports the space that is freed.
 data Options {
@@ -45,6 +76,13 @@ fn lock(top: io.Folder) -> io.Lock? {
 }
 
 fn run(options: Options) -> u8 {
+  claim if options.is_dry_run {
+    FileControl.link_in never called
+      and FileControl.swap_in never called
+      and FileControl.remove_in never called
+      and io.Folder.rename never called
+  }
+
   path = options.folder.path()
   top = if options.is_dry_run { io.Folder.open_to_read(path) } else { io.Folder.open_to_edit(path) }
   _lock = if options.is_dry_run { none } else { lock(top) }

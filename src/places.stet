@@ -37,6 +37,12 @@ pub fn Place.stat(self, name: Str) -> Metadata? {
 // that was `seen`, and nobody is writing it. A writer's later bytes would go to a file with no
 // name.
 pub fn Place.confirm(self, name: Str, seen: Metadata) -> Metadata {
+  claim if succeeds {
+    (result.device, result.inode, result.size, result.modified)
+        == (seen.device, seen.inode, seen.size, seen.modified)
+      and (result.user, result.group, result.mode) == (seen.user, seen.group, seen.mode)
+  }
+
   // This comes first, so that a writer who closes the file in between shows up as a change.
   is_open = @folder().is_open_for_writing(name) catch e { fail @failure(e.reason) }
   if is_open == true { fail @problem(:being_written) }

@@ -1,5 +1,6 @@
 // The only code that changes the tree. A real name is never removed. The survivor is linked to a
 // spare name beside it, and one atomic step then gives the real name to that link.
+import io
 import system { raw_name_bytes }
 import unix { FileControl, FileInfo, Metadata }
 import ./compare { Opened }
@@ -15,6 +16,17 @@ pub data LinkLimit {}
 // Makes `target` a name of the survivor, if it still leads to the file that was `compared`.
 // Returns that file's metadata from just before it lost this link.
 pub fn relink(survivor: Opened, target: Place, compared: Metadata) -> Metadata {
+  // No name but the target's is replaced, and that one only after a look at what it leads to.
+  claim before FileControl.swap_in(_, _, _, replaced) {
+    replaced == raw_name_bytes(target.name) and Place.confirm(_, target.name, compared) returned _
+  }
+
+  claim before io.Folder.rename(_, _, replaced, _, _) {
+    replaced == target.name and Place.confirm(_, target.name, compared) returned _
+  }
+
+  claim if succeeds { last Place.confirm(_, _, compared) returned result }
+
   spare = spares.new_name()
   link_to_spare(survivor.place, target, spare)
   switch(survivor, target, spare, compared) catch problem {
