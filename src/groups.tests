@@ -84,6 +84,12 @@ test "a survivor that can't be made durable isn't used" {
   expect problems_reported() == ["a"] and stat("t/a").links == 1
 }
 
+test "the copies of a file that can't be linked to are joined to each other" {
+  for name in ["t/a", "t/b", "t/c"] { put(name, "x") }
+  join_tree(() => FileControl.link_in.answer_next(:failed(:unsupported)))
+  expect groups_reported() == ["b < c"] and problems_reported() == ["a"]
+}
+
 // A disk on which a file can have only `limit` links.
 type LimitedLinks { limit: Int }
 

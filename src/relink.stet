@@ -43,10 +43,13 @@ fn link_to_spare(survivor: Place, target: Place, spare: SpareName) {
   :failed(cause) = FileControl.link_in(survivor.folder().handle, from, folder, spare) else return
   if FileInfo.take_cause(cause)?.number == too_many_links { fail LinkLimit {} }
 
-  // Either end may be at fault. The survivor is if it's gone, or if it's protected against links.
-  is_survivor_at_fault = cause == :missing
-    or (cause == :denied and FileControl.check_write_access_in(folder, "", false) is :done)
-  fail if is_survivor_at_fault { survivor.failure(cause) } else { target.failure(cause) }
+  // Either end may be at fault. If the folder can be written, a refusal is about the survivor.
+  fail match cause {
+    :missing => survivor.failure(cause)
+    :denied | :unsupported if FileControl.check_write_access_in(folder, "", false) is :done =>
+      survivor.problem(:unlinkable)
+    else => target.failure(cause)
+  }
 }
 
 // The spare name is gone if this succeeds.

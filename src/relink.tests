@@ -64,12 +64,10 @@ test "a refused link is blamed on the folder if that's read-only" {
   expect_b_is_left("x")
 }
 
+// Linux refuses a link to an immutable or protected file with EPERM, which arrives as :unsupported.
 test "a refused link is blamed on the survivor otherwise" {
-  expect relink_b(() => FileControl.link_in.answer_next(:failed(:denied))) fails Problem {
-    name: "a",
-    reason: :failed(:denied),
-  }
-
+  FileControl.link_in.answer_next(:failed(each(:denied, :unsupported)))
+  expect relink_b(() => {}) fails Problem { name: "a", reason: :unlinkable }
   expect_b_is_left("x")
 }
 

@@ -3,7 +3,13 @@ import printf
 import system { FsError }
 
 // Why a name was left as it was.
-pub type Reason = failed(FsError) | changed | being_written | spare_left(Text) | unmatched_spare
+pub type Reason =
+  | failed(FsError)
+  | changed
+  | being_written
+  | unlinkable
+  | spare_left(Text)
+  | unmatched_spare
 
 // `name` is the path, below the top of the tree, of the file that is at fault.
 pub data Problem { name: Text, reason: Reason }
@@ -86,6 +92,8 @@ fn explain(reason: Reason) -> Text {
     :failed(cause) => "{cause}"
     :changed => "it changed during the run"
     :being_written => "a program has it open for writing"
+    :unlinkable =>
+      "it can't be linked to: it's immutable or another user's, or its disk has no links"
     :spare_left(spare) => "the temporary name {spare} is still in its folder"
     :unmatched_spare => "an earlier run left this, and it was kept because it has no other name"
   }
