@@ -77,6 +77,20 @@ test "a copy isn't freed while one of its names can't be replaced" {
   expect problems_reported() == ["b_folder/b"]
 }
 
+test "a survivor that was only in memory doesn't take the copies' bytes with it" {
+  put("t/b", "precious")
+  io.open_to_write("t/a").add("precious")
+  file_details.chmod("t/a", 0o644)
+  link("t/a", "t/a2")
+  join_tree(() => {})
+  expect groups_reported() == ["a a2 < b"]
+
+  // The new names reach the disk, and then the power fails.
+  io.sync("t")
+  Disk.restart(each(0..10))
+  expect trees.read("t/b") == "precious".bytes
+}
+
 test "a survivor that can't be made durable isn't used" {
   for name in ["t/a", "t/b", "t/c"] { put(name, "x") }
   join_tree(() => { Fs.failing_syncs = 1 })

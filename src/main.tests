@@ -1,5 +1,4 @@
 // These tests run the real main on a simulated machine.
-import file_details
 import sim
 import server/scenarios {
   CommandResult, check_concurrent, main_host, read_file, run_command, write_file,
@@ -119,22 +118,6 @@ test "after a kill, a power loss or a failing disk, no name is lost, and a rerun
     expect_copies_are_intact()
     expect run_command("t").exit_code == 0
     expect_copies_are_joined()
-  })
-}
-
-test "a survivor that was only in memory doesn't take the copies' bytes with it" with scenarios {
-  with_tool(() => {
-    on_disk(() => {
-      put("t/b", "precious")
-      io.open_to_write("t/a").add("precious")
-      file_details.chmod("t/a", 0o644)
-      link("t/a", "t/a2")
-    })
-
-    expect run_command("t").stdout.contains("link  b")
-    on_disk(() => io.sync("t"))
-    main_host().edit_disk(disk => disk.restart(each(0..10)))
-    expect on_disk(() => read("t/b")) == "precious".bytes
   })
 }
 
