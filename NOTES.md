@@ -18,3 +18,17 @@
    the tree is never counted.
 5. When the file system refuses more links, the other copies are still joined, in a new group.
 6. Nothing outside the tree is replaced or removed, and a dry run changes nothing at all.
+
+## Other rules
+- A joined name takes on the survivor's timestamps, and its folder's modification time moves.
+- The scan enters other file systems that are mounted in the tree, but files are only joined within
+  one mount. A folder that's mounted twice is scanned once.
+- A file that is open for writing, or that has changed since the scan, is left and reported.
+- If the survivor can't be read, synced or linked to, it's reported and the next best takes over.
+- Names of the form `.samefile-<16 hex digits>.spare` belong to this program. A later run removes
+  one that a kill left behind, unless it's its file's only name, in which case it's reported.
+- A run that isn't stopped early syncs its changes before it prints the total.
+- A second run on the same folder exits with 2. Dry runs take no lock.
+- The report leaves out a group that gained no name. Its paths are relative to the folder, and show
+  control characters and invalid bytes as U+FFFD.
+- A run that a signal stops while it's joining prints its totals, and then ends by that signal.
