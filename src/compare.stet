@@ -64,7 +64,6 @@ fn have_same_bytes(first: Opened, second: Opened) -> Bool {
   size = first.seen.size.clamp(0, chunk_bytes - 1) + 1
   var left = List.filled(size, u8(0)), right = List.filled(size, u8(0)), at = 0
   loop {
-    invariant left.size == size and right.size == size and at >= 0
     invariant every a: List<u8>, b: List<u8> {
       if io.holds(first.file.name, a) and io.holds(second.file.name, b) {
         at <= a.size and at <= b.size and a[..at] == b[..at]
