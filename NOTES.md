@@ -8,6 +8,8 @@
   list or a capability is an attribute, and joining would change who may do what. So they have to.
 - **Should empty files be joined?** They aren't. It would free no data blocks, and they're often
   locks or logs that are about to be written.
+- **What about blocks that a snapshot or a reflink shares,** as on Btrfs, XFS or ZFS? They're counted
+  as freed once the copy's last link is gone. Telling needs an ioctl, which Stet can't make itself.
 
 ## Rules that must always hold
 1. Every name reads the same bytes after a run as before it. Files are joined only if all their

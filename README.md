@@ -39,8 +39,8 @@ Here, 400,000 small files with 227,000 copies took about 70 s and 320 MB of memo
   renames away are temporary ones, `.samefile-*.spare`.
 - A name is replaced only after a comparison of its file with the survivor has found a match, and a
   match means the same owner, group, mode and bytes, if neither file changed while it was read.
-- A copy adds to its group's savings only if it was last seen with just one link, and it adds just
-  the blocks that it had.
+- In a real run, a copy adds to its group's savings only if it was last seen with just one link, and
+  it adds just the blocks that it had. A dry run counts no copy that has links the scan didn't find.
 - No other file of a set would leave more to free than the one that's ranked first.
 - A dry run links, swaps, renames and removes nothing.
 
