@@ -31,6 +31,13 @@ pub fn are_identical(first: Opened, second: Opened) -> Bool {
       and first.seen.mode == second.seen.mode
   }
 
+  claim if succeeds and result {
+    any contents.attributes_of(_) returned attributes {
+      contents.are_attributes_of(first.file, attributes)
+        and contents.are_attributes_of(second.file, attributes)
+    }
+  }
+
   claim every left: List<u8>, right: List<u8> {
     if succeeds
         and result

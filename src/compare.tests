@@ -37,6 +37,40 @@ test "an owner, a group, a mode or an attribute makes a difference" {
   expect not match_up(scanned("a"), scanned(each("user", "group", "mode", "attribute")))
 }
 
+test "the value of any one attribute makes a difference" {
+  attributes = ["user.a", "user.b", "user.c"]
+  for name in ["t/a", "t/same", "t/other"] {
+    put(name, "x")
+    for attribute in attributes { set_attribute(name, attribute, "ann") }
+  }
+
+  set_attribute("t/other", attributes[each(0..3)], each("", "ana", "anna"))
+  expect match_up(scanned("a"), scanned("same"))
+  expect not match_up(scanned("a"), scanned("other"))
+  expect not match_up(scanned("other"), scanned("a"))
+}
+
+test "attributes that can't be read aren't taken to match" {
+  for name in ["t/a", "t/b"] {
+    put(name, "x")
+    set_attribute(name, "user.tag", "")
+  }
+
+  if each(true, false) {
+    FileInfo.read_attributes.answer_next(:failed(:denied))
+  } else {
+    FileInfo.get_attribute.answer_next(:failed(:denied))
+  }
+
+  expect match_up(scanned("a"), scanned("b")) fails Problem { name: "a", reason: :failed(:denied) }
+}
+
+test "files can match on a disk that has no attributes" {
+  for name in ["t/a", "t/b"] { put(name, "x") }
+  for _ in 0..2 { FileInfo.read_attributes.answer_next(:failed(:unsupported)) }
+  expect match_up(scanned("a"), scanned("b"))
+}
+
 test "a file that was replaced or changed since the scan is the one that's blamed" {
   for name in ["t/a", "t/b"] { put(name, "x") }
   (first, second) = (scanned("a"), scanned("b"))

@@ -1,7 +1,6 @@
 // Reads what is in a file. A hash only narrows the search, and never shows that two files match.
 import file_details
 import io
-import system
 import unix { FileInfo }
 import xxh
 
@@ -11,13 +10,32 @@ pub data Attribute { name: List<u8>, value: List<u8> }
 
 // Returns the extended attributes, which include any access list, in the order of their names.
 pub fn attributes_of(file: io.File) -> List<Attribute> {
+  claim if succeeds { are_attributes_of(file, result) }
+
   names = file_details.attributes(file) catch io.Error { reason: :unsupported, .. } { return [] }
   names.sorted().map(name => {
-    match FileInfo.get_attribute(file.handle, system.decode_file_name(name)) {
+    // Unlike a file's name, an attribute's can only be asked for as plain text.
+    text = name.utf8() else fail file.error(:not_utf8)
+    match FileInfo.get_attribute(file.handle, text) {
       :ok(value) => Attribute { name, value }
       :failed(cause) => fail file.error(cause)
     }
   })
+}
+
+// Whether these are all the attributes that the system listed for `file`, with the values it gave.
+pub spec fn are_attributes_of(file: io.File, attributes: [Attribute]) -> Bool {
+  is_complete = (any FileInfo.read_attributes(handle) returned :ok(names) {
+    handle == file.handle and attributes.map(each => each.name) == names.sorted()
+  })
+    or (attributes.is_empty()
+      and FileInfo.read_attributes(file.handle) returned :failed(:unsupported))
+
+  is_complete and every attribute in attributes {
+    any FileInfo.get_attribute(handle, name) returned :ok(value) {
+      handle == file.handle and name.bytes == attribute.name and value == attribute.value
+    }
+  }
 }
 
 // Hashes what is cheap to read: the first, middle and last bytes, and the attributes. It includes

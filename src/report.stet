@@ -89,6 +89,8 @@ fn amount(bytes: Int) -> Text {
 
 fn explain(reason: Reason) -> Text {
   match reason {
+    // An attribute's name is all that this program has to read as text.
+    :failed(:not_utf8) => "an attribute can't be compared, since its name isn't UTF-8"
     :failed(cause) => "{cause}"
     :changed => "it changed during the run"
     :being_written => "a program has it open for writing"
