@@ -4,7 +4,7 @@ import io
 import unix { Metadata }
 import ./contents
 import ./places { Place }
-import ./stored { StoredFile, is_unchanged, traits_of }
+import ./stored { StoredFile, is_still, is_unchanged, traits_of }
 
 const chunk_bytes = 1 << 20
 
@@ -47,6 +47,20 @@ pub fn are_identical(first: Opened, second: Opened) -> Bool {
     }
   }
 
+  // Each open file is the one that the scan saw, and its time of last status change is the same
+  // before the first read as after the last.
+  claim before io.File.read_at { were_examined(first, second) }
+  claim before contents.attributes_of { were_examined(first, second) }
+  claim if succeeds {
+    after io.File.read_at returned _ { were_examined(first, second) }
+  }
+
+  claim if succeeds {
+    after contents.attributes_of returned _ { were_examined(first, second) }
+  }
+
+  claim if succeeds and not first.seen.is_same_file(second.seen) { has_one_change_time_per_file() }
+
   first_before = first.confirm()
   second_before = second.confirm()
   is_match = traits_of(first.seen) == traits_of(second.seen)
@@ -57,6 +71,24 @@ pub fn are_identical(first: Opened, second: Opened) -> Bool {
   if first.confirm().changed != first_before.changed { fail first.place.problem(:changed) }
   if second.confirm().changed != second_before.changed { fail second.place.problem(:changed) }
   is_match
+}
+
+spec fn were_examined(first: Opened, second: Opened) -> Bool {
+  was_examined(first) and was_examined(second)
+}
+
+spec fn was_examined(opened: Opened) -> Bool {
+  any Opened.confirm(examined) returned now {
+    examined.file.handle == opened.file.handle and is_still(now, opened.seen)
+  }
+}
+
+spec fn has_one_change_time_per_file() -> Bool {
+  every Opened.confirm(_) returned one {
+    every Opened.confirm(_) returned other {
+      if one.is_same_file(other) { one.changed == other.changed }
+    }
+  }
 }
 
 fn have_same_bytes(first: Opened, second: Opened) -> Bool {
@@ -87,6 +119,10 @@ fn have_same_bytes(first: Opened, second: Opened) -> Bool {
 
 // Returns the current metadata, if both the name and the open file are what the scan saw.
 fn Opened.confirm(self) -> Metadata {
+  claim if succeeds {
+    FileInfo.stat_of(@file.handle) returned :ok(result) and is_still(result, @seen)
+  }
+
   _ = @place.confirm(@place.name, @seen)
   now = file_details.metadata_of(@file) catch e { fail @place.failure(e.reason) }
   if not is_unchanged(now, @seen) { fail @place.problem(:changed) }

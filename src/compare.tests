@@ -1,4 +1,5 @@
 import system { FakeDisk }
+import tasks
 import unix { FileControl, FileInfo }
 import ./report { Problem }
 import ./trees { marked, put, set_attribute, stat }
@@ -79,8 +80,91 @@ test "a file that was replaced or changed since the scan is the one that's blame
   expect match_up(second, first) fails Problem { name: "b", reason: :changed }
 }
 
+test "a file that had the name only while it was opened isn't compared in the real one's place" {
+  put("t/a", "x")
+  put("t/b", "y")
+  top = io.Folder.open_to_read("t")
+  real = scanned("b")
+  io.rename("t/b", "aside")
+  put("t/b", "x")
+  stranger = open(top, real)
+  io.rename("aside", "t/b")
+  expect are_identical(open(top, scanned("a")), stranger) fails Problem {
+    name: "b",
+    reason: :changed,
+  }
+}
+
 test "a file that is open for writing is refused" {
   for name in ["t/a", "t/b"] { put(name, "x") }
   _writer = io.open_to_write("t/b")
   expect match_up(scanned("a"), scanned("b")) fails Problem { name: "b", reason: :being_written }
+}
+
+// Writes a file in place and puts its modification time back, as `rsync --inplace --times` does.
+fn overwrite_quietly(name: Str) {
+  before = stat("t/{name}")
+
+  // A disk's clock moves in ticks, and two changes in the same tick get the same time.
+  _ = tasks.sleep(1s)
+  io.open_to_write("t/{name}").write_at(0, "y")
+  file_details.set_times("t/{name}", before.modified, before.accessed)
+  expect is_unchanged(stat("t/{name}"), before) and stat("t/{name}").changed > before.changed
+}
+
+// A disk on which `name` is overwritten just after the last of `reads_left` reads.
+type QuietWriter { name: Text, reads_left: Int }
+
+QuietWriter is Disk {
+  fn read_at_yielding(
+    edit self,
+    file: system.OpenFile,
+    at: Int,
+    edit into: [u8],
+  ) -> Disk.read_at_yielding {
+    answer = Disk.read_at_yielding(file, at, edit into)
+    @reads_left -= 1
+    if @reads_left == 0 {
+      overwrite_quietly(@name) catch e { panic("{e}") }
+    }
+
+    answer
+  }
+
+  forward open,
+    open_like,
+    open_to_change,
+    open_above,
+    save_target,
+    draft,
+    draft_in_turn,
+    draft_like,
+    create_to_replace,
+    publish,
+    copy_range,
+    read_at,
+    write_at,
+    sync,
+    sync_yielding,
+    resize,
+    reserve,
+    truncate_and_reopen,
+    size,
+    stat_file,
+    lock,
+    is_locked,
+    sync_parent,
+    unlink,
+    keep_open,
+    free_space,
+    close,
+    real_path
+}
+
+test "a write during the comparison is noticed, even if the modification time is put back" {
+  for name in ["t/a", "t/b"] { put(name, "x") }
+  written = each("a", "b")
+  with Disk = QuietWriter { name: written, reads_left: each(1, 2) } {
+    expect match_up(scanned("a"), scanned("b")) fails Problem { name: written, reason: :changed }
+  }
 }

@@ -31,6 +31,14 @@ pub fn is_unchanged(now: Metadata, before: Metadata) -> Bool {
     and traits_of(now) == traits_of(before)
 }
 
+// What claims mean by the same file, unchanged. It's written apart from `is_unchanged`, so that one
+// slip can't change both.
+pub spec fn is_still(now: Metadata, before: Metadata) -> Bool {
+  (now.device, now.inode, now.kind) == (before.device, before.inode, before.kind)
+    and (now.size, now.modified) == (before.size, before.modified)
+    and (now.user, now.group, now.mode) == (before.user, before.group, before.mode)
+}
+
 // The space that the file takes on the disk, which is less than its size if it's sparse.
 pub fn stored_bytes(file: Metadata) -> Int { file.blocks * 512 }
 
