@@ -72,6 +72,8 @@ fn offer(
       and second.seen == compared
   }
 
+  claim before relink.relink(_, target, _) { file.names.has(target.path) }
+
   {
     // The copy is closed again after this line. NFS can't replace an open file in one step.
     if not compare.are_identical(survivor, compare.open(top, file)) { return :different }

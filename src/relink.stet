@@ -1,12 +1,13 @@
 // The only code that changes the tree. A real name is never removed. The survivor is linked to a
 // spare name beside it, and one atomic step then gives the real name to that link.
+import file_details
 import io
 import system { raw_name_bytes }
 import unix { FileControl, FileInfo, Metadata }
 import ./compare { Opened }
 import ./places { Place }
 import ./spares { SpareName }
-import ./stored { is_unchanged }
+import ./stored { is_still, is_unchanged }
 
 const too_many_links = 31  // EMLINK
 
@@ -25,6 +26,26 @@ pub fn relink(survivor: Opened, target: Place, compared: Metadata) -> Metadata {
     replaced == target.name and Place.confirm(_, target.name, compared) returned _
   }
 
+  // The link that takes the target's name was seen to lead to the survivor, and the target's name
+  // to the compared file, in the very folder where they're switched.
+  claim before FileControl.swap_in(from_folder, from, to_folder, _) {
+    from_folder == to_folder
+      and was_seen_as(from_folder, from, survivor.seen)
+      and was_seen_as(to_folder, target.name.bytes, compared)
+  }
+
+  claim before io.Folder.rename(folder, from, to, _, into) {
+    into is none
+      and was_seen_as(folder.handle, from.bytes, survivor.seen)
+      and was_seen_as(folder.handle, to.bytes, compared)
+  }
+
+  // A success means that the name was switched, and wasn't switched back.
+  claim if succeeds {
+    FileControl.swap_in.calls.size == 1
+      and (FileControl.swap_in returned :done) != (io.Folder.rename returned _)
+  }
+
   claim if succeeds { last Place.confirm(_, _, compared) returned result }
 
   spare = spares.new_name()
@@ -33,6 +54,13 @@ pub fn relink(survivor: Opened, target: Place, compared: Metadata) -> Metadata {
     // This leaves a spare name that's a file's only one, as it is if a swap couldn't be undone.
     was_removed = remove_if_extra(target, spare) catch _ { false }
     fail if was_removed { problem } else { target.problem(:spare_left(spare)) }
+  }
+}
+
+// Whether the system has said that `name` in `folder` leads to `file`, and that it's unchanged.
+spec fn was_seen_as(folder: system.OpenFile, name: [u8], file: Metadata) -> Bool {
+  any file_details.metadata_in(asked_folder, asked_name) returned some(found) {
+    asked_folder.handle == folder and asked_name.bytes == name and is_still(found, file)
   }
 }
 
@@ -95,7 +123,7 @@ fn rename_over(target: Place, spare: SpareName) {
 // it's gone.
 pub fn remove_if_extra(place: Place, spare: SpareName) -> Bool {
   file = place.stat(spare) else return true
-  if file.kind != :file or file.links < 2 { return false }
+  if file.kind == :folder or file.links < 2 { return false }
   remove_spare(place, spare)
   true
 }

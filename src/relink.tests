@@ -47,6 +47,55 @@ test "a file that took the survivor's name isn't used" {
   expect_b_is_left("x")
 }
 
+test "a file that took the survivor's name isn't used, even if only its inode differs" {
+  Fs.supports_swaps = each(true, false)
+  expect relink_b(() => put_lookalike("t/a")) fails Problem { name: "a", reason: :changed }
+  expect_b_is_left("x")
+}
+
+test "a file that took the copy's name is left, even if only its inode differs" {
+  Fs.supports_swaps = each(true, false)
+  expect relink_b(() => put_lookalike("t/sub/b")) fails Problem { name: "sub/b", reason: :changed }
+  expect_b_is_left("y")
+}
+
+// Replaces a file by one with other bytes, but the same size, owner, mode and modification time.
+fn put_lookalike(path: Path) {
+  before = file_details.metadata(path, follow: false) else panic("there's no file to replace")
+  put("lookalike", "y")
+  file_details.set_times("lookalike", before.modified, before.accessed)
+  io.rename("lookalike", path)
+}
+
+type Edit = bytes | mode | user | group
+
+test "a survivor that was edited since the comparison isn't used" {
+  Fs.supports_swaps = each(true, false)
+  edited = each(Edit.all)
+  expect relink_b(() => match edited {
+    :bytes => io.open_to_write("t/a").write_at(0, "y")
+    :mode => file_details.chmod("t/a", 0o666)
+    :user => file_details.chown("t/a", 7, none)
+    :group => file_details.chown("t/a", none, 7)
+  }) fails Problem { name: "a", reason: :changed }
+
+  expect_b_is_left("x")
+}
+
+test "a survivor that has gone is blamed, so that the next can take over" {
+  expect relink_b(() => io.remove("t/a")) fails Problem { name: "a", reason: :failed(:missing) }
+  expect io.read_text("t/sub/b") == "x" and io.list_names("t/sub") == ["b"]
+}
+
+test "a symbolic link that took the survivor's name isn't used" {
+  expect relink_b(() => {
+    io.rename("t/a", "t/moved")
+    file_details.make_symlink("moved", "t/a")
+  }) fails Problem { name: "a", reason: :changed }
+
+  expect_b_is_left("x")
+}
+
 test "a swap is undone if a writer opened the copy just before it" {
   FileInfo.has_writer_in.answer_next(:no)
   FileInfo.has_writer_in.answer_next(:yes)
