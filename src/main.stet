@@ -42,6 +42,9 @@ claim never uses FileControl.swap_in except [relink.relink]
 claim never uses io.Folder.rename except [relink.relink]
 claim never uses relink.relink except [groups.offer]
 
+// These two prove that a removal loses no file.
+claim never uses FileControl.remove_in except [relink.relink, relink.remove_if_extra]
+
 // Joins identical files as hard links, and reports the space that is freed.
 data Options {
   folder: cli.File,

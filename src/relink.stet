@@ -47,6 +47,20 @@ pub fn relink(survivor: Opened, target: Place, compared: Metadata) -> Metadata {
   }
 
   claim if succeeds { last Place.confirm(_, _, compared) returned result }
+  claim if succeeds { last file_details.metadata_in returned some(result) }
+
+  // No file loses its last name, but for the compared one once the survivor has taken its place.
+  claim before FileControl.remove_in(folder, removed) {
+    last file_details.metadata_in(asked_folder, asked_name) returned some(found)
+      and asked_folder.handle == folder
+      and asked_name.bytes == removed
+      and (has_other_name(found)
+        or (is_still(found, compared) and FileControl.swap_in returned :done))
+  }
+
+  claim before FileControl.remove_in {
+    after FileControl.swap_in returned _ { file_details.metadata_in returned _ }
+  }
 
   spare = spares.new_name()
   link_to_spare(survivor.place, target, spare)
@@ -63,6 +77,9 @@ spec fn was_seen_as(folder: system.OpenFile, name: [u8], file: Metadata) -> Bool
     asked_folder.handle == folder and asked_name.bytes == name and is_still(found, file)
   }
 }
+
+// A folder's links aren't other names for it.
+spec fn has_other_name(file: Metadata) -> Bool { file.kind != :folder and file.links > 1 }
 
 fn link_to_spare(survivor: Place, target: Place, spare: SpareName) {
   folder = target.folder().handle
@@ -122,6 +139,13 @@ fn rename_over(target: Place, spare: SpareName) {
 // Removes a spare name in the folder of `place`, unless it's its file's last name. Returns whether
 // it's gone.
 pub fn remove_if_extra(place: Place, spare: SpareName) -> Bool {
+  claim before FileControl.remove_in(folder, removed) {
+    last file_details.metadata_in(asked_folder, asked_name) returned some(found)
+      and asked_folder.handle == folder
+      and asked_name.bytes == removed
+      and has_other_name(found)
+  }
+
   file = place.stat(spare) else return true
   if file.kind == :folder or file.links < 2 { return false }
   remove_spare(place, spare)

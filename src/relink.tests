@@ -104,6 +104,30 @@ test "a swap is undone if a writer opened the copy just before it" {
   expect_b_is_left("x")
 }
 
+test "a copy whose swap can't be undone is kept under the spare name, which is reported" {
+  FileInfo.has_writer_in.answer_next(:no)
+  FileInfo.has_writer_in.answer_next(:yes)
+
+  // The link and the first swap go through.
+  expect relink_b(() => { Fs.failing_changes = [2] }) fails Problem {
+    name: "sub/b",
+    reason: :spare_left(_),
+  }
+
+  expect FileControl.swap_in.calls.size == 2
+  expect io.list_names("t/sub") is [spare, "b"]
+    and io.read_text("t/sub/{spare}") == "x"
+    and stat("t/sub/{spare}").links == 1
+}
+
+test "a folder with a spare name isn't taken for an extra link" {
+  spare = spares.new_name()
+  io.make_folders("t/{spare}")
+  top = io.Folder.open_to_edit("t")
+  expect not remove_if_extra(Place.find(top, spare), spare)
+  expect io.exists("t/{spare}")
+}
+
 test "a refused link is blamed on the folder if that's read-only" {
   expect relink_b(() => file_details.chmod("t/sub", 0o555)) fails Problem {
     name: "sub/b",

@@ -16,3 +16,4 @@ pub fn new_name() -> SpareName { "{prefix}{Random.below(1 << 62).hex(digit_count
 
 expect is_spare(new_name())
 expect not is_spare(each("", ".samefile-.spare", ".samefile-my-own-long-name.spare", "a.spare"))
+expect not is_spare(".samefile-{"0".repeat(each(15, 17))}.spare")
