@@ -127,6 +127,7 @@ fn is_about(problem: Problem, survivor: Opened) -> Bool { problem.name == surviv
 // What joining a copy would achieve.
 fn forecast(file: StoredFile) -> Joined {
   claim (result.freed is none) == (file.seen.links > file.names.size)
+  claim if result.freed is some(bytes) { bytes == file.seen.blocks * 512 }
 
   freed = if file.has_outside_link() { none } else { some(stored_bytes(file.seen)) }
   Joined { names: file.names, freed }

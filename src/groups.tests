@@ -77,6 +77,17 @@ test "a copy isn't freed while one of its names can't be replaced" {
   expect problems_reported() == ["b_folder/b"]
 }
 
+test "a name that can't be replaced doesn't hold up the copy's later names" {
+  for name in ["a", "b"] {
+    put("t/{name}_folder/{name}", "x")
+    link("t/{name}_folder/{name}", "t/later_{name}")
+  }
+
+  join_tree(() => file_details.chmod("t/b_folder", 0o555))
+  expect Report.group.calls[0].args.group.joined == [Joined { names: ["later_b"], freed: none }]
+  expect problems_reported() == ["b_folder/b"]
+}
+
 test "a survivor that was only in memory doesn't take the copies' bytes with it" {
   put("t/b", "precious")
   io.open_to_write("t/a").add("precious")

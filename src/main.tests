@@ -44,6 +44,28 @@ test "the report gives the savings for each group" with scenarios {
   })
 }
 
+test "the report counts no copy with an outside link, and only the blocks of another"
+    with scenarios {
+  with_tool(() => {
+    on_disk(() => {
+      for name in ["a", "b", "c"] { put("t/{name}", "x") }
+      for name in ["a", "b"] { link("t/{name}", "backup/{name}") }
+    })
+
+    stdout = """
+      group 1: size 1 byte, would free 512 bytes
+        keep  a
+        link  b  (not freed: this copy has other links)
+        link  c
+      total: 3 files examined, 1 group, 2 new links, would free 512 bytes
+
+      """
+
+    expect run_command("--dry-run t") == CommandResult { stdout }
+    expect run_command("t") == CommandResult { stdout: stdout.replace("would free", "freed") }
+  })
+}
+
 test "a file that can't be read is named, and the run exits with 1" with scenarios {
   with_tool(() => {
     on_disk(() => for name in ["t/a", "t/b"] { put(name, "x", mode: 0) })

@@ -42,6 +42,9 @@ pub fn Printer.new(is_dry_run: Bool = false) -> Printer { Printer { is_dry_run }
 
 pub Printer is Report {
   fn group(edit self, group: Group) {
+    // The total grows by the copies that were freed, and by nothing for the others.
+    claim @freed == old @freed + group.joined.sum(each => each.freed else 0)
+
     @groups += 1
     @names += group.joined.sum(each => each.names.size)
     @freed += group.freed()
