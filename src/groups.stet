@@ -74,6 +74,12 @@ fn offer(
 
   claim before relink.relink(_, target, _) { file.names.has(target.path) }
 
+  // The survivor's bytes are on the disk before its group's first name depends on them.
+  claim before relink.relink {
+    not (old group).joined.is_empty()
+      or (any io.File.sync(synced) returned _ { synced.handle == survivor.file.handle })
+  }
+
   {
     // The copy is closed again after this line. NFS can't replace an open file in one step.
     if not compare.are_identical(survivor, compare.open(top, file)) { return :different }

@@ -143,6 +143,23 @@ test "after a kill, a power loss or a failing disk, no name is lost, and a rerun
   })
 }
 
+test "what a run reported survives a power failure, on every disk in the tree" with scenarios {
+  with_tool(() => {
+    on_disk(() => io.make_folders("t/other"))
+    main_host().edit_disk(disk => disk.mount("t/other"))
+    on_disk(() => {
+      for name in ["t/a", "t/b", "t/other/a", "t/other/b"] { put(name, "x") }
+    })
+
+    expect run_command("t").exit_code == 0
+    seed = each(0..10)
+    main_host().edit_disk(disk => disk.restart(seed))
+    expect on_disk(() => stat("t/b").is_same_file(stat("t/a")))
+    expect on_disk(() => stat("t/other/b").is_same_file(stat("t/other/a")))
+    expect files_in_tree() == ["a", "b", "other/a", "other/b"]
+  })
+}
+
 // Runs the tool on t, and calls `meanwhile` just before one of its file operations. The test is
 // repeated for each of them. Returns none if the tool had ended by then.
 fn run_interrupted(meanwhile: concurrent fn()) -> CommandResult? {
