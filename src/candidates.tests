@@ -1,5 +1,5 @@
 import system { FakeDisk }
-import unix { FileControl, FileInfo }
+import unix { FileControl, FileIdentity, FileInfo }
 import ./report { Printer }
 import ./scan
 import ./trees { link, marked, put, set_attribute }
@@ -49,6 +49,18 @@ test "files on different disks are kept apart" {
   Fs.mount("t/other")
   for name in ["t/a", "t/b", "t/other/c", "t/other/d"] { put(name, "same") }
   expect sets_found() == [["a", "b"], ["other/c", "other/d"]]
+}
+
+test "two mounts of one disk give a file different fingerprints" {
+  put("t/a", "same")
+  for mount in [1, 1, 2] {
+    FileInfo.id_of.answer_next(:ok(FileIdentity { mount, created: none }))
+  }
+
+  file = io.open("t/a")
+  first = contents.fingerprint(file)
+  expect contents.fingerprint(file) == first
+  expect contents.fingerprint(file) != first
 }
 
 test "an unreadable candidate is reported, and a file of a unique size isn't opened" {

@@ -84,6 +84,7 @@ fn run(options: Options) -> u8 {
       and FileControl.swap_in never called
       and FileControl.remove_in never called
       and io.Folder.rename never called
+      and io.Folder.lock never called
   }
 
   path = options.folder.path()

@@ -1,4 +1,5 @@
 // These tests run the real main on a simulated machine.
+import file_details
 import sim
 import server/scenarios {
   CommandResult, check_concurrent, main_host, read_file, run_command, write_file,
@@ -74,6 +75,14 @@ test "a file that can't be read is named, and the run exits with 1" with scenari
       stdout: "total: 2 files examined, 0 groups, 0 new links, freed 0 bytes, 2 problems\n",
       stderr: "samefile: a: access is denied\nsamefile: b: access is denied\n",
     }
+  })
+}
+
+test "a file's name can't forge a line about another" with scenarios {
+  with_tool(() => {
+    on_disk(() => for name in ["t/a", "t/b\nsamefile: c"] { put(name, "x", mode: 0) })
+    expect run_command("t").stderr
+      == "samefile: a: access is denied\nsamefile: b\u{fffd}samefile: c: access is denied\n"
   })
 }
 
@@ -234,6 +243,36 @@ test "a copy that gets an outside link during a run isn't counted" with scenario
   })
 }
 
+test "a symbolic link that takes a folder's place doesn't lead a run out of the tree"
+    with scenarios {
+  with_tool(() => {
+    on_disk(() => {
+      for name in ["a", "b"] {
+        put("t/sub/{name}", "old")
+        link("t/sub/{name}", "backup/{name}")
+      }
+    })
+
+    // The names in backup lead to the very files that were scanned, so they'd pass any comparison.
+    _ = run_interrupted(() => on_disk(() => {
+      io.rename("t/sub", "t/moved")
+      file_details.make_symlink("../backup", "t/sub")
+    })) else return
+
+    expect on_disk(() => io.list_names("backup")) == ["a", "b"]
+    expect not on_disk(() => stat("backup/a").is_same_file(stat("backup/b")))
+  })
+}
+
+test "a disk that has no locks is joined all the same" with scenarios {
+  with_tool(() => {
+    on_disk(put_copies)
+    main_host().edit_disk(disk => { disk.has_flock = false })
+    expect run_command("t").exit_code == 0
+    expect_copies_are_joined()
+  })
+}
+
 test "two runs on one folder act as if one ran after the other" with scenarios {
   with_tool(() => {
     on_disk(put_copies)
@@ -258,17 +297,23 @@ test "a signal leaves no spare name, and a report of what was done" with scenari
   with_tool(() => {
     on_disk(put_copies)
     operation = each(1..=150)
+    (signal, killed_code) = each((unix.SignalKind.term, 143), (:int, 130), (:hup, 129))
     process = scenarios.start_command("t")
     (code, _) = sim.pause_at_file_operation(
       operation,
       1m,
       () => process.wait_for_exit(1h),
-      _ => process.signal(:term),
+      _ => process.signal(signal),
     )
     expect_copies_are_intact()
     expect files_in_tree().map(name => "t/{name}") == copies
     moved = on_disk(() => stat("t/a").links) - 2
     expect process.stdout().count("  link  ") == moved and process.stderr() == ""
-    expect code == 143 or (code == 0 and moved == 2)
+    expect code == killed_code or (code == 0 and moved == 2)
+
+    // Only a signal that comes before the joining starts ends the run without a total.
+    if moved < 2 and process.stdout() != "" {
+      expect process.stdout().ends_with(", stopped early\n")
+    }
   })
 }

@@ -46,3 +46,12 @@ test "each disk in the tree is found" {
   Fs.mount("t/mounted")
   expect scan(io.Folder.open_to_read("t")).disks == ["", "mounted"]
 }
+
+test "files on two disks aren't taken for one because they have the same inode number" {
+  put("t/a", "x")
+  seen = trees.stat("t/a")
+  var inventory = Inventory {}
+  _ = inventory.add("a", seen)
+  _ = inventory.add("mounted/b", Metadata { ..seen, device: seen.device + 1 })
+  expect inventory.files.values().map(file => file.names) == [["a"], ["mounted/b"]]
+}
