@@ -158,6 +158,9 @@ test "what a run reported survives a power failure, on every disk in the tree" w
     main_host().edit_disk(disk => disk.mount("t/other"))
     on_disk(() => {
       for name in ["t/a", "t/b", "t/other/a", "t/other/b"] { put(name, "x") }
+
+      // A tree of up to 32 names is synced one name at a time, which would cover both disks anyway.
+      for index in 0..40 { put("t/empty/{index}", "") }
     })
 
     expect run_command("t").exit_code == 0
@@ -165,7 +168,8 @@ test "what a run reported survives a power failure, on every disk in the tree" w
     main_host().edit_disk(disk => disk.restart(seed))
     expect on_disk(() => stat("t/b").is_same_file(stat("t/a")))
     expect on_disk(() => stat("t/other/b").is_same_file(stat("t/other/a")))
-    expect files_in_tree() == ["a", "b", "other/a", "other/b"]
+    expect files_in_tree().filter(name => not name.starts_with("empty/"))
+      == ["a", "b", "other/a", "other/b"]
   })
 }
 
