@@ -10,6 +10,8 @@
   locks or logs that are about to be written.
 - **What about blocks that a snapshot or a reflink shares,** as on Btrfs, XFS or ZFS? They're counted
   as freed once the copy's last link is gone. Telling needs an ioctl, which Stet can't make itself.
+- **Does a moved access time break rule 6?** Linux may move one whenever a file is read, even in a
+  dry run, and Stet can't open a file with O_NOATIME. Mounting with `noatime` avoids it.
 
 ## Rules that must always hold
 1. Every name reads the same bytes after a run as before it. Files are joined only if all their

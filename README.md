@@ -35,30 +35,61 @@ and 2 if it couldn't start. Ctrl-C stops it between two names. It's safe to run 
 Here, 400,000 small files with 227,000 copies took about 70 s and 320 MB of memory.
 
 ## What's proved
-- The program never writes a file's bytes, owner or mode. The only names that it makes, removes or
-  renames away are temporary ones, `.samefile-*.spare`.
-- A name is replaced only after a comparison of its file with the survivor has found a match, and a
-  match means the same owner, group, mode and bytes, if neither file changed while it was read.
-- In a real run, a copy adds to its group's savings only if it was last seen with just one link, and
-  it adds just the blocks that it had. A dry run counts no copy that has links the scan didn't find.
+The proofs are about the calls that the program makes, and the answers that the system gives it. They
+don't cover what another program does after the last look at a file.
+
+- The program never writes a file's bytes, owner, mode or attributes. The only names that it makes,
+  removes or renames away are temporary ones, `.samefile-*.spare`.
+- A name is replaced only after a comparison of its file with the survivor has found a match. A
+  match means the same owner, group and mode, the same name and value for every extended attribute
+  that the system lists, and the same bytes if neither file changed while it was read.
+- A comparison gives no answer unless both open files are the ones that the scan saw, and each has
+  the same time of last status change after the reading as before it.
+- The link that takes a name's place was first seen to lead to the survivor that was compared: the
+  same device and inode, with the same size, owner, group, mode and modification time. The name
+  itself was seen to lead to the compared copy, in the same way.
+- A temporary name is removed only if the last look at it showed a file with another name, or the
+  compared copy after its swap.
+- The survivor is synced before the first name in its group is replaced.
+- In a real run, a copy adds to its group's savings only if its name was replaced and it was last
+  seen with just one link, and it adds just the blocks that it had. A dry run's forecast for a copy
+  is its blocks, or nothing if it has links that the scan didn't find. Each group that's reported
+  adds just its own savings to the total.
 - No other file of a set would leave more to free than the one that's ranked first.
-- A dry run links, swaps, renames and removes nothing.
+- A dry run links, swaps, renames, removes and locks nothing.
 
 ## What's only tested
-- That every copy is found and joined, in the least space that the limit on links allows, and that
-  the printed figures equal what the disk gained. This is tried on generated trees, and on a real
-  disk with ext4's limit of 65,000 links.
-- That extended attributes match, and that the new link leads to the survivor that was compared.
-- That no name or edit is lost to a kill, a power failure, a failing disk, a second run or another
-  program. A simulation tries these at a run's file operations, one at a time.
+- That every copy is found and joined, in the least space that the limit on links allows. This is
+  tried on generated trees, and on a real disk with ext4's limit of 65,000 links.
+- That the printed figures equal the drop in the blocks of the files, which isn't always what the
+  disk gained (see below), and that a dry run prints what the real run then does.
+- That an access list is among the attributes that the system lists. This is tried on a real disk.
+- That a swap is undone if the copy changed at the last moment.
+- That no name or edit is lost to a kill, a power failure, a failing disk, a signal, a second run or
+  another program, within the limits below. A simulation tries these at a run's file operations, one
+  at a time.
+- That a finished run's links survive a power failure, on every disk in the tree.
 
+## What's checked as it runs
 Symbolic links are never followed, and the runtime denies any path outside the folder.
 
 ## What it can't see
-- After the comparison, a change is noticed by a file's identity, size, owner, mode, modification
-  time and open writers. One that keeps all of those, such as a new attribute, is missed.
-- Linux only tells of open writers on a local disk, and for your own files unless you're root.
+- **The figures count only the blocks of files.** A temporary name can make its folder grow for
+  good, and that isn't subtracted, so the disk may gain less than is reported, or even lose space.
+  On ext4, in a folder of 253 files named f00000 to f00252, of which two are the same, it says
+  "freed 4,096 bytes" while the folder grows by 8,192. On an ordinary tree the difference was 40,960
+  bytes in 1.6 GiB.
+- Blocks that a snapshot or a reflink still holds are counted as freed. So are those of a copy that
+  a program has open for reading, which only come back when it's closed.
+- After the comparison, a change is noticed by a file's identity, size, owner, mode and modification
+  time, and by a copy's open writers. One that keeps all of those, such as a new attribute or a write
+  whose time is put back, is missed. So is one during the comparison, if it comes in the same tick of
+  the disk's clock as the file's previous change.
+- The survivor is last looked at just before a swap. A write to it after that shows in the joined
+  name, as any later one does.
+- Linux only tells of open writers on a local disk, and for your own files unless you're root. It
+  lists `trusted.*` attributes only to root.
 - Where names can't be swapped, as on NFS, it checks and then renames. No name goes missing, but a
   write or a link in the instant between those two is missed.
-- Blocks that a snapshot or a reflink still holds are counted as freed.
-- A dry run can't know that the file system will refuse a link, so it may promise too much.
+- A dry run can't know that the file system will refuse a link, so it may promise too much. And like
+  any reader, it may move the access times of what it reads.
