@@ -1,8 +1,7 @@
 import system { FakeDisk }
-import tasks
 import unix { FileControl, FileInfo }
 import ./report { Problem }
-import ./trees { marked, put, set_attribute, stat }
+import ./trees { marked, overwrite_quietly, put, set_attribute, stat }
 
 with Fs, Disk, FileInfo, FileControl = FakeDisk.new()
 
@@ -101,17 +100,6 @@ test "a file that is open for writing is refused" {
   expect match_up(scanned("a"), scanned("b")) fails Problem { name: "b", reason: :being_written }
 }
 
-// Writes a file in place and puts its modification time back, as `rsync --inplace --times` does.
-fn overwrite_quietly(name: Str) {
-  before = stat("t/{name}")
-
-  // A disk's clock moves in ticks, and two changes in the same tick get the same time.
-  _ = tasks.sleep(1s)
-  io.open_to_write("t/{name}").write_at(0, "y")
-  file_details.set_times("t/{name}", before.modified, before.accessed)
-  expect is_unchanged(stat("t/{name}"), before) and stat("t/{name}").changed > before.changed
-}
-
 // A disk on which `name` is overwritten just after the last of `reads_left` reads.
 type QuietWriter { name: Text, reads_left: Int }
 
@@ -125,7 +113,8 @@ QuietWriter is Disk {
     answer = Disk.read_at_yielding(file, at, edit into)
     @reads_left -= 1
     if @reads_left == 0 {
-      overwrite_quietly(@name) catch e { panic("{e}") }
+      trees.wait_for_next_tick()
+      overwrite_quietly("t/{@name}", "y") catch e { panic("{e}") }
     }
 
     answer

@@ -3,7 +3,7 @@ import system { FakeDisk }
 import unix { FileControl, FileInfo, SystemError }
 import ./report { Reason }
 import ./scan
-import ./trees { link, marked, put, stat }
+import ./trees { link, marked, overwrite_quietly, put, stat }
 
 // The tests read the port's calls, so this needn't do anything.
 type Silent {}
@@ -115,10 +115,12 @@ test "the copies of a file that can't be linked to are joined to each other" {
   expect groups_reported() == ["b < c"] and problems_reported() == ["a"]
 }
 
-// A disk on which a file can have only `limit` links.
-type LimitedLinks { limit: Int }
+type OddDisk {
+  limit: Int = 65_000,        // how many links a file can have
+  overwritten: Text? = none,  // a file that another program writes just before a link is made
+}
 
-LimitedLinks is FileControl {
+OddDisk is FileControl {
   fn link_in(
     self,
     from_folder: system.OpenFile,
@@ -126,6 +128,10 @@ LimitedLinks is FileControl {
     to_folder: system.OpenFile,
     to: [u8],
   ) -> FileControl.link_in {
+    if @overwritten is some(name) {
+      overwrite_quietly(name, "new") catch e { panic("{e}") }
+    }
+
     if FileInfo.stat(:below(from_folder.id(), from), false) is :ok(file) and file.links >= @limit {
       FileInfo.take_cause.answer_next(SystemError { number: 31 })
       return :failed(:invalid)
@@ -159,7 +165,7 @@ LimitedLinks is FileControl {
 
 test "a new group starts when the file system refuses more links" {
   for name in "abcdefg".chars { put("t/{name}", "x") }
-  with FileControl = LimitedLinks { limit: 3 } {
+  with FileControl = OddDisk { limit: 3 } {
     join_tree(() => {})
   }
 
@@ -174,12 +180,20 @@ test "a copy whose names go to two groups is freed in the second" {
     link("t/{name}1", "t/{name}2")
   }
 
-  with FileControl = LimitedLinks { limit: 3 } {
+  with FileControl = OddDisk { limit: 3 } {
     join_tree(() => {})
   }
 
   expect groups_reported() == ["a1 a2 < c1", "b1 b2 < c2"]
   expect Report.group.calls.map(call => call.args.group.freed()) == [0, 512]
+}
+
+test "a write after the comparison isn't lost, even if the modification time is put back" {
+  for name in ["t/a", "t/b"] { put(name, "old") }
+  with FileControl = OddDisk { overwritten: "t/b" } { join_tree(trees.wait_for_next_tick) }
+
+  expect trees.read("t/b") == "new".bytes
+  expect groups_reported() == [] and problems_reported() == ["b"]
 }
 
 // The large ones have the same samples.
@@ -226,7 +240,7 @@ test "any tree keeps its names, and ends up in the least space" (
   every_name = inside.keys() + outside.keys()
   bytes_before = bytes_on_disk(every_name)
   outside_inodes = outside.keys().map(name => stat(name).inode)
-  with FileControl = LimitedLinks { limit } {
+  with FileControl = OddDisk { limit } {
     join_tree(() => {})
   }
 

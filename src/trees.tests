@@ -2,7 +2,9 @@
 import file_details
 import io
 import system
+import tasks
 import unix { FileControl, Metadata }
+import ./stored { is_unchanged }
 
 fn path_of(name: Str) -> Path { system.any_path(name) }
 
@@ -29,6 +31,17 @@ pub fn stat(name: Str) -> Metadata {
 pub fn set_attribute(name: Str, attribute: Str, value: [u8]) {
   file = io.open_to_write(path_of(name))
   expect FileControl.set_attribute(file.handle, attribute, value) is :done
+}
+
+// A disk's clock moves in ticks, and two changes in the same tick get the same time.
+pub fn wait_for_next_tick() { _ = tasks.sleep(1s) }
+
+// Writes a file in place and puts its modification time back, as `rsync --inplace --times` does.
+pub fn overwrite_quietly(name: Str, contents: [u8]) {
+  before = stat(name)
+  io.Folder.open_to_edit(".").open_to_write(name).write_at(0, contents)
+  file_details.set_times(path_of(name), before.modified, before.accessed)
+  expect is_unchanged(stat(name), before) and stat(name).changed > before.changed
 }
 
 // Returns `size` zeros, but with a one at `at`.
