@@ -1,6 +1,7 @@
 // These tests run the real main on a simulated machine.
 import file_details
 import sim
+import system
 import server/scenarios {
   CommandResult, check_concurrent, main_host, read_file, run_command, write_file,
 }
@@ -227,6 +228,81 @@ test "a write in place during a run isn't lost" with scenarios {
     _ = run_interrupted(() => on_disk(() => io.open_to_write("t/b").write_at(0, "new"))) else return
     expect on_disk(() => read("t/b")) == "new".bytes
     expect files_in_tree() == ["a", "b"]
+  })
+}
+
+// An edit that leaves a file's size, owner, mode and modification time as they were.
+type QuietEdit = bytes | attribute
+
+fn QuietEdit.make(self, name: Str) {
+  trees.wait_for_next_tick()
+  match self {
+    :bytes => trees.overwrite_quietly(name, "new")
+    :attribute => trees.set_attribute(name, "user.tag", "new")
+  }
+}
+
+fn QuietEdit.shows_in(self, name: Str) -> Bool {
+  match self {
+    :bytes => read(name) == "new".bytes
+    :attribute => not file_details.attributes(io.open(system.any_path(name))).is_empty()
+  }
+}
+
+// Makes a survivor a0 and a copy with the names b0, b1 and so on, and joins them, with `meanwhile`
+// called just before one file operation. Returns its result, or none if the run had ended by then.
+fn join_interrupted(
+  folder: Str,
+  names: Int,
+  operation: Int,
+  meanwhile: concurrent fn() -> Bool fails io.Error,
+) -> Bool? {
+  on_disk(
+    () => for file in ["a", "b"] {
+      put("{folder}/{file}0", "old")
+      for index in 1..names { link("{folder}/{file}0", "{folder}/{file}{index}") }
+    }
+  )
+
+  sim.pause_at_file_operation(operation, 1m, () => run_command(folder), _ => on_disk(meanwhile)).1
+}
+
+// No program can look and swap in one step, so the very last moment is left out.
+test "no edit to a copy is lost, unless it comes just as its last name is swapped" with scenarios {
+  with_tool(() => {
+    (kind, names) = (each(QuietEdit.all), each(1..=3))
+    var lost = List<Int>(), last_moment = 0
+    for operation in 1..1000 {
+      name = "t{operation}/b{names - 1}"
+      was_swapped = join_interrupted("t{operation}", names, operation, () => {
+        kind.make(name)
+        stat(name).is_same_file(stat("t{operation}/a0"))
+      }) else break
+
+      if not was_swapped { last_moment = operation }
+      if not on_disk(() => kind.shows_in(name)) { lost.push(operation) }
+    }
+
+    expect last_moment > 0 and lost.filter(operation => operation != last_moment) == []
+  })
+}
+
+test "no edit to a survivor reaches a copy, unless it comes as they're being joined"
+    with scenarios {
+  with_tool(() => {
+    kind = each(QuietEdit.all)
+    var spread = List<Int>(), last_moment = 0
+    for operation in 1..1000 {
+      was_linked = join_interrupted("t{operation}", 1, operation, () => {
+        kind.make("t{operation}/a0")
+        stat("t{operation}/a0").links > 1
+      }) else break
+
+      if not was_linked { last_moment = operation }
+      if on_disk(() => kind.shows_in("t{operation}/b0")) { spread.push(operation) }
+    }
+
+    expect last_moment > 0 and spread.filter(operation => operation < last_moment) == []
   })
 }
 
