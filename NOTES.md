@@ -27,8 +27,10 @@
 - A joined name takes on the survivor's timestamps, and its folder's modification time moves.
 - The scan enters other file systems that are mounted in the tree, but files are only joined within
   one mount. A folder that's mounted twice is scanned once.
-- A file that is open for writing, or that has changed since the scan, is left and reported.
-- So is a file with an attribute whose name isn't UTF-8, since Stet can't read that one's value.
+- A file that is open for writing, or that has changed since the scan, is left and reported. A new
+  link counts as a change once the file's comparison has begun.
+- A file with an attribute whose name isn't UTF-8 is left and reported, since Stet can't read that
+  attribute's value.
 - If the survivor can't be read, synced or linked to, it's reported and the next best takes over.
 - Names of the form `.samefile-<16 hex digits>.spare` belong to this program. A later run removes
   one that a kill left behind, unless it's its file's only name, in which case it's reported.

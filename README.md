@@ -27,7 +27,8 @@ and 2 if it couldn't start. Ctrl-C stops it between two names. It's safe to run 
 1. It narrows the files by disk, size, owner, group and mode, and then by three samples of 4 KiB.
 2. It chooses a survivor. A file with a link outside the tree comes first, since that can't be freed
    anyway. Then come the fewest disk blocks, the most links and the oldest.
-3. It compares each copy with the survivor, byte for byte, just before it replaces it.
+3. It compares each copy with the survivor, byte for byte, just before it replaces it. A copy with
+   several names is compared again before it loses the last.
 4. It links the survivor to a temporary name, swaps that with the copy's name in one atomic step,
    and removes the temporary name. If the copy changed at the last moment, it swaps them back.
 5. If the file system refuses more links, the next best survivor starts a new group.
@@ -48,6 +49,8 @@ don't cover what another program does after the last look at a file.
 - The link that takes a name's place was first seen to lead to the survivor that was compared: the
   same device and inode, with the same size, owner, group, mode and modification time. The name
   itself was seen to lead to the compared copy, in the same way.
+- A copy's last name in the tree is replaced only if the copy and the survivor were each seen to
+  still have the time of last status change that they had in their latest comparison.
 - A temporary name is removed only if the last look at it showed a file with another name, or the
   compared copy after its swap.
 - The survivor is synced before the first name in its group is replaced.
@@ -81,10 +84,11 @@ Symbolic links are never followed, and the runtime denies any path outside the f
   bytes in 1.6 GiB.
 - Blocks that a snapshot or a reflink still holds are counted as freed. So are those of a copy that
   a program has open for reading, which only come back when it's closed.
-- After the comparison, a change is noticed by a file's identity, size, owner, mode and modification
-  time, and by a copy's open writers. One that keeps all of those, such as a new attribute or a write
-  whose time is put back, is missed. So is one during the comparison, if it comes in the same tick of
-  the disk's clock as the file's previous change.
+- An edit that keeps a copy's size, owner, mode and modification time, such as a new attribute or a
+  write whose time is put back, is lost if it all happens in the instant before the last name is
+  swapped, or in the same tick of the disk's clock as the file's previous change. If one comes while
+  a copy's earlier names are being moved, those may show the survivor, but the last name keeps the
+  edit and is reported.
 - The survivor is last looked at just before a swap. A write to it after that shows in the joined
   name, as any later one does.
 - Linux only tells of open writers on a local disk, and for your own files unless you're root. It

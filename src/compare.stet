@@ -1,6 +1,7 @@
 // Decides whether two files are identical, by reading all of both.
 import file_details
 import io
+import system { FileTime }
 import unix { Metadata }
 import ./contents
 import ./places { Place }
@@ -12,6 +13,8 @@ const chunk_bytes = 1 << 20
 pub data Opened { place: Place, file: io.File, seen: Metadata }
 
 pub fn open(top: io.Folder, stored: StoredFile) -> Opened {
+  claim if succeeds { result.seen == stored.seen }
+
   place = Place.find(top, stored.name())
   file = place.folder().open(place.name) catch e { fail place.failure(e.reason) }
   Opened { place, file, seen: stored.seen }
@@ -21,17 +24,21 @@ pub fn Opened.sync(self) {
   @file.sync() catch e { fail @place.failure(e.reason) }
 }
 
-// Whether the files have the same traits, attributes and bytes. Fails with a Problem that names
-// one of them if it can't be read, has changed since the scan, or is being written.
-pub fn are_identical(first: Opened, second: Opened) -> Bool {
+// The times of last status change that two files had while they were found to match. A writer can
+// put the modification time back, but not this one.
+pub data Match { first: FileTime, second: FileTime }
+
+// Returns none unless the files have the same traits, attributes and bytes. Fails with a Problem
+// that names one of them if it can't be read, has changed since the scan, or is being written.
+pub fn find_match(first: Opened, second: Opened) -> Match? {
   claim never uses files except [files.read]
-  claim if succeeds and result {
+  claim if succeeds and result is not none {
     first.seen.user == second.seen.user
       and first.seen.group == second.seen.group
       and first.seen.mode == second.seen.mode
   }
 
-  claim if succeeds and result {
+  claim if succeeds and result is not none {
     any contents.attributes_of(_) returned attributes {
       contents.are_attributes_of(first.file, attributes)
         and contents.are_attributes_of(second.file, attributes)
@@ -40,7 +47,7 @@ pub fn are_identical(first: Opened, second: Opened) -> Bool {
 
   claim every left: List<u8>, right: List<u8> {
     if succeeds
-        and result
+        and result is not none
         and io.holds(first.file.name, left)
         and io.holds(second.file.name, right) {
       left == right
@@ -60,6 +67,9 @@ pub fn are_identical(first: Opened, second: Opened) -> Bool {
   }
 
   claim if succeeds and not first.seen.is_same_file(second.seen) { has_one_change_time_per_file() }
+  claim if succeeds and result is some(matched) {
+    had_change_time(first, matched.first) and had_change_time(second, matched.second)
+  }
 
   first_before = first.confirm()
   second_before = second.confirm()
@@ -67,10 +77,13 @@ pub fn are_identical(first: Opened, second: Opened) -> Bool {
     and first.attributes() == second.attributes()
     and have_same_bytes(first, second)
 
-  // A writer can put the modification time back, but not the time of the last status change.
   if first.confirm().changed != first_before.changed { fail first.place.problem(:changed) }
   if second.confirm().changed != second_before.changed { fail second.place.problem(:changed) }
-  is_match
+  if is_match {
+    Match { first: first_before.changed, second: second_before.changed }
+  } else {
+    none
+  }
 }
 
 spec fn were_examined(first: Opened, second: Opened) -> Bool {
@@ -80,6 +93,12 @@ spec fn were_examined(first: Opened, second: Opened) -> Bool {
 spec fn was_examined(opened: Opened) -> Bool {
   any Opened.confirm(examined) returned now {
     examined.file.handle == opened.file.handle and is_still(now, opened.seen)
+  }
+}
+
+spec fn had_change_time(opened: Opened, time: FileTime) -> Bool {
+  any Opened.confirm(examined) returned now {
+    examined.file.handle == opened.file.handle and now.changed == time
   }
 }
 
@@ -118,7 +137,7 @@ fn have_same_bytes(first: Opened, second: Opened) -> Bool {
 }
 
 // Returns the current metadata, if both the name and the open file are what the scan saw.
-fn Opened.confirm(self) -> Metadata {
+pub fn Opened.confirm(self) -> Metadata {
   claim if succeeds {
     FileInfo.stat_of(@file.handle) returned :ok(result) and is_still(result, @seen)
   }

@@ -9,7 +9,7 @@ fn scanned(name: Str) -> StoredFile { StoredFile { seen: stat("t/{name}"), names
 
 fn match_up(first: StoredFile, second: StoredFile) -> Bool {
   top = io.Folder.open_to_read("t")
-  are_identical(open(top, first), open(top, second))
+  find_match(open(top, first), open(top, second)) is not none
 }
 
 test "files are identical just when their bytes are" (first: List<Bool>, second: List<Bool>) {
@@ -88,10 +88,7 @@ test "a file that had the name only while it was opened isn't compared in the re
   put("t/b", "x")
   stranger = open(top, real)
   io.rename("aside", "t/b")
-  expect are_identical(open(top, scanned("a")), stranger) fails Problem {
-    name: "b",
-    reason: :changed,
-  }
+  expect find_match(open(top, scanned("a")), stranger) fails Problem { name: "b", reason: :changed }
 }
 
 test "a file that is open for writing is refused" {

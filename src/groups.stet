@@ -1,8 +1,9 @@
 // Sorts a set of candidates into groups, each of which shares one survivor.
 import io
 import tasks
+import unix { Metadata }
 import ./candidates
-import ./compare { Opened }
+import ./compare { Match, Opened }
 import ./places { Place }
 import ./relink
 import ./report { Group, Joined, Problem, Report }
@@ -67,12 +68,18 @@ fn offer(
   edit group: Group,
 ) -> Outcome {
   claim before relink.relink(kept, _, compared) {
-    last compare.are_identical(first, second) returned true
+    last compare.find_match(first, second) returned some(_)
       and first.seen == kept.seen
       and second.seen == compared
   }
 
   claim before relink.relink(_, target, _) { file.names.has(target.path) }
+
+  // The name that the copy's bytes go with is held to the latest match.
+  claim before relink.relink(_, target, _, matched) {
+    file.names[..file.names.size - 1].has(target.path)
+      or (matched is not none and last compare.find_match returned matched)
+  }
 
   // The survivor's bytes are on the disk before its group's first name depends on them.
   claim before relink.relink {
@@ -80,24 +87,31 @@ fn offer(
       or (any io.File.sync(synced) returned _ { synced.handle == survivor.file.handle })
   }
 
-  {
+  matched = {
     // The copy is closed again after this line. NFS can't replace an open file in one step.
-    if not compare.are_identical(survivor, compare.open(top, file)) { return :different }
+    found = compare.find_match(survivor, compare.open(top, file)) else return :different
 
     // If the survivor were only in memory, a power failure could take every copy's bytes with it.
     if not is_dry_run and group.joined.is_empty() { survivor.sync() }
+    found
   } catch problem {
     Report.problem(problem.name, problem.reason)
     return if is_about(problem, survivor) { :turned_away(file) } else { :finished }
   }
 
-  if not is_dry_run { return move_names(top, survivor, file, edit group) }
+  if not is_dry_run { return move_names(top, survivor, file, matched, edit group) }
   group.joined.push(forecast(file))
   :finished
 }
 
 // Gives each name of `file` to the survivor, and adds those that moved to `group`.
-fn move_names(top: io.Folder, survivor: Opened, file: StoredFile, edit group: Group) -> Outcome {
+fn move_names(
+  top: io.Folder,
+  survivor: Opened,
+  file: StoredFile,
+  matched: Match,
+  edit group: Group,
+) -> Outcome {
   // Space is counted only for a file that had no link but the one that was taken from it.
   claim group.freed() == (old group).freed()
     or (any relink.relink(_, _, _) returned last_seen {
@@ -106,13 +120,36 @@ fn move_names(top: io.Folder, survivor: Opened, file: StoredFile, edit group: Gr
 
   var joined = Joined { names: [], freed: none }, outcome = Outcome.finished
   for index, name in file.names {
+    invariant index == file.names.size or compare.find_match never called
+    invariant if joined.freed is some(bytes) {
+      any relink.relink returned last_seen {
+        last_seen.links == 1 and bytes == last_seen.blocks * 512
+      }
+    }
+
     if not tasks.yield_now() { break }
-    last_seen = relink.relink(survivor, Place.find(top, name), file.seen) catch failure {
+    last_seen = {
+      // Moving a name changes the copy's status, which hides any edit by another program. So the
+      // copy is compared again before it loses its last name.
+      is_last = index == file.names.size - 1
+      latest: Match? = if index == 0 {
+        matched
+      } else if is_last {
+        compare_again(top, survivor, file.seen, name)
+      } else {
+        none
+      }
+
+      relink.relink(survivor, Place.find(top, name), file.seen, latest)
+    } catch failure {
       match failure {
         relink.LinkLimit(_) => group.is_full = true
         Problem(problem) => {
           Report.problem(problem.name, problem.reason)
-          if not is_about(problem, survivor) { continue }
+          if not is_about(problem, survivor) {
+            // If the copy itself has changed, its other names stay with it too.
+            if problem.reason is :changed | :being_written { break } else { continue }
+          }
         }
       }
 
@@ -126,6 +163,11 @@ fn move_names(top: io.Folder, survivor: Opened, file: StoredFile, edit group: Gr
 
   if not joined.names.is_empty() { group.joined.push(joined) }
   outcome
+}
+
+fn compare_again(top: io.Folder, survivor: Opened, seen: Metadata, name: Str) -> Match {
+  compare.find_match(survivor, compare.open(top, StoredFile { seen, names: [name] }))
+    else fail Problem { name, reason: :changed }
 }
 
 fn is_about(problem: Problem, survivor: Opened) -> Bool { problem.name == survivor.place.path }

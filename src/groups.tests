@@ -196,6 +196,18 @@ test "a write after the comparison isn't lost, even if the modification time is 
   expect groups_reported() == [] and problems_reported() == ["b"]
 }
 
+test "a copy that turns out to have changed keeps all of its names" {
+  for name in ["a", "b"] {
+    put("t/{name}1", "old")
+    for index in 2..=3 { link("t/{name}1", "t/{name}{index}") }
+  }
+
+  with FileControl = OddDisk { overwritten: "t/b1" } { join_tree(trees.wait_for_next_tick) }
+
+  expect ["t/b1", "t/b2", "t/b3"].all(name => trees.read(name) == "new".bytes)
+  expect groups_reported() == [] and problems_reported() == ["b1"]
+}
+
 // The large ones have the same samples.
 type Contents = small | large | edited | edited_again
 type Access = usual | other_mode | other_user

@@ -15,6 +15,8 @@ pub type Place {
 }
 
 pub fn Place.find(top: io.Folder, path: Str) -> Place {
+  claim if succeeds { result.path == path }
+
   (parent, some(name)) = path.cut_last('/')
     else return Place { top, subfolder: none, name: path, path }
 

@@ -4,7 +4,7 @@ import file_details
 import io
 import system { raw_name_bytes }
 import unix { FileControl, FileInfo, Metadata }
-import ./compare { Opened }
+import ./compare { Match, Opened }
 import ./places { Place }
 import ./spares { SpareName }
 import ./stored { is_still, is_unchanged }
@@ -16,7 +16,10 @@ pub data LinkLimit {}
 
 // Makes `target` a name of the survivor, if it still leads to the file that was `compared`.
 // Returns that file's metadata from just before it lost this link.
-pub fn relink(survivor: Opened, target: Place, compared: Metadata) -> Metadata {
+//
+// With `matched`, it also refuses if either file's status has changed since their comparison. That
+// only works once, since a relink changes both.
+pub fn relink(survivor: Opened, target: Place, compared: Metadata, matched: Match?) -> Metadata {
   // No name but the target's is replaced, and that one only after a look at what it leads to.
   claim before FileControl.swap_in(_, _, _, replaced) {
     replaced == raw_name_bytes(target.name) and Place.confirm(_, target.name, compared) returned _
@@ -38,6 +41,25 @@ pub fn relink(survivor: Opened, target: Place, compared: Metadata) -> Metadata {
     into is none
       and was_seen_as(folder.handle, from.bytes, survivor.seen)
       and was_seen_as(folder.handle, to.bytes, compared)
+  }
+
+  // Each file was last seen as it was in the match, just before this program first touches it.
+  claim before FileControl.link_in {
+    if matched is some(times) {
+      last Opened.confirm(examined) returned now
+        and examined.file.handle == survivor.file.handle
+        and now.changed == times.first
+    }
+  }
+
+  claim before FileControl.swap_in {
+    if matched is some(times) and FileControl.swap_in never called {
+      was_last_seen_with(target, times.second)
+    }
+  }
+
+  claim before io.Folder.rename {
+    if matched is some(times) { was_last_seen_with(target, times.second) }
   }
 
   // A success means that the name was switched, and wasn't switched back.
@@ -63,8 +85,8 @@ pub fn relink(survivor: Opened, target: Place, compared: Metadata) -> Metadata {
   }
 
   spare = spares.new_name()
-  link_to_spare(survivor.place, target, spare)
-  switch(survivor, target, spare, compared) catch problem {
+  link_to_spare(survivor, target, spare, matched)
+  switch(survivor, target, spare, compared, matched) catch problem {
     // This leaves a spare name that's a file's only one, as it is if a swap couldn't be undone.
     was_removed = remove_if_extra(target, spare) catch _ { false }
     fail if was_removed { problem } else { target.problem(:spare_left(spare)) }
@@ -78,32 +100,50 @@ spec fn was_seen_as(folder: system.OpenFile, name: [u8], file: Metadata) -> Bool
   }
 }
 
+spec fn was_last_seen_with(place: Place, change_time: system.FileTime) -> Bool {
+  last file_details.metadata_in(_, asked_name) returned some(found)
+    and asked_name == place.name
+    and found.changed == change_time
+}
+
 // A folder's links aren't other names for it.
 spec fn has_other_name(file: Metadata) -> Bool { file.kind != :folder and file.links > 1 }
 
-fn link_to_spare(survivor: Place, target: Place, spare: SpareName) {
+fn link_to_spare(survivor: Opened, target: Place, spare: SpareName, matched: Match?) {
+  source = survivor.place
   folder = target.folder().handle
-  from = raw_name_bytes(survivor.name)
+  from = raw_name_bytes(source.name)
   FileInfo.forget_causes()
-  :failed(cause) = FileControl.link_in(survivor.folder().handle, from, folder, spare) else return
+  if matched is some(times) and survivor.confirm().changed != times.first {
+    fail source.problem(:changed)
+  }
+
+  :failed(cause) = FileControl.link_in(source.folder().handle, from, folder, spare) else return
   if FileInfo.take_cause(cause)?.number == too_many_links { fail LinkLimit {} }
 
   // Either end may be at fault. If the folder can be written, a refusal is about the survivor.
   fail match cause {
-    :missing => survivor.failure(cause)
+    :missing => source.failure(cause)
     :denied | :unsupported if FileControl.check_write_access_in(folder, "", false) is :done =>
-      survivor.problem(:unlinkable)
+      source.problem(:unlinkable)
     else => target.failure(cause)
   }
 }
 
 // The spare name is gone if this succeeds.
-fn switch(survivor: Opened, target: Place, spare: SpareName, compared: Metadata) -> Metadata {
+fn switch(
+  survivor: Opened,
+  target: Place,
+  spare: SpareName,
+  compared: Metadata,
+  matched: Match?,
+) -> Metadata {
   // The link was made by name, and another file may have taken the survivor's name.
   linked = target.stat(spare) else fail target.problem(:changed)
   if not is_unchanged(linked, survivor.seen) { fail survivor.place.problem(:changed) }
 
   before = target.confirm(target.name, compared)
+  if matched is some(times) and before.changed != times.second { fail target.problem(:changed) }
   if not swap(target, spare) {
     rename_over(target, spare)
     return before

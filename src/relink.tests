@@ -15,7 +15,7 @@ fn relink_b(meanwhile: fn() fails io.Error) -> Metadata {
   survivor = compare.open(top, StoredFile { seen: stat("t/a"), names: ["a"] })
   compared = stat("t/sub/b")
   meanwhile()
-  relink(survivor, Place.find(top, "sub/b"), compared)
+  relink(survivor, Place.find(top, "sub/b"), compared, none)
 }
 
 fn expect_b_is_left(contents: Str) {
