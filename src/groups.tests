@@ -208,6 +208,38 @@ test "a copy that turns out to have changed keeps all of its names" {
   expect groups_reported() == [] and problems_reported() == ["b1"]
 }
 
+// A comparison of two small files takes one read of each.
+fn comparisons() -> Int { Disk.read_at_yielding.calls.size / 2 }
+
+test "near copies that can't be linked to aren't each compared with every other" {
+  for folder in ["old", "new"] {
+    for index in 0..50 { put("t/{folder}/{index}", marked(16_384, 4096 + index)) }
+  }
+
+  join_tree(() => { Fs.supports_links = false })
+  expect problems_reported().size == 50
+  expect comparisons() <= 400
+}
+
+// Gives a file attributes that spell `number` in binary, but read the same when run together.
+fn tag(name: Str, number: Int) {
+  for bit in 0..6 {
+    (suffix, value) = if (number >> bit) & 1 == 1 { ("x", "") } else { ("", "x") }
+    trees.set_attribute(name, "user.{bit}{suffix}", value)
+  }
+}
+
+test "files whose attributes have the same fingerprint aren't each compared with every other" {
+  for index in 0..64 {
+    put("t/{index}", "x")
+    tag("t/{index}", index)
+  }
+
+  join_tree(() => {})
+  expect groups_reported() == []
+  expect FileInfo.read_attributes.calls.size <= 64 * 8
+}
+
 // The large ones have the same samples.
 type Contents = small | large | edited | edited_again
 type Access = usual | other_mode | other_user
