@@ -1,4 +1,5 @@
 import file_details
+import random
 import system { FakeDisk }
 import unix { FileControl, FileInfo, SystemError }
 import ./report { Reason }
@@ -238,6 +239,35 @@ test "files whose attributes have the same fingerprint aren't each compared with
   join_tree(() => {})
   expect groups_reported() == []
   expect FileInfo.read_attributes.calls.size <= 64 * 8
+}
+
+type Difference = in_bytes | in_attributes | in_both
+type Obstacle = nothing | no_links | link_limit | failing_syncs
+type CopyCount = Int where 1 <= it <= 4
+
+// Sampling, dividing and comparing each read a file's attributes or its bytes, or both.
+test "the reading grows only in step with the files, however alike they are" (
+  difference: Difference,
+  obstacle: Obstacle,
+  copies: CopyCount,
+  seed: u32,
+) {
+  var kinds = List.filled_by(64, index => index / copies), rng = random.new(Int(seed))
+  rng.shuffle(edit kinds)
+  for index, kind in kinds {
+    put("t/{index}", marked(16_384, if difference == :in_attributes { 0 } else { 4096 + kind }))
+    if difference != :in_bytes { tag("t/{index}", kind) }
+  }
+
+  with FileControl = OddDisk { limit: if obstacle == :link_limit { 2 } else { 100 } } {
+    join_tree(() => {
+      Fs.supports_links = obstacle != :no_links
+      if obstacle == :failing_syncs { Fs.failing_syncs = kinds.size }
+    })
+  }
+
+  expect FileInfo.read_attributes.calls.size <= 8 * kinds.size
+  expect Disk.read_at_yielding.calls.size <= 8 * kinds.size
 }
 
 // The large ones have the same samples.
