@@ -64,6 +64,7 @@ don't cover what another program does after the last look at a file.
 ## What's only tested
 - That every copy is found and joined, in the least space that the limit on links allows. This is
   tried on generated trees, and on a real disk with ext4's limit of 65,000 links.
+- That the reading grows only in step with the number of files, however alike they are.
 - That the printed figures equal the drop in the blocks of the files, which isn't always what the
   disk gained (see below), and that a dry run prints what the real run then does.
 - That an access list is among the attributes that the system lists. This is tried on a real disk.

@@ -20,8 +20,8 @@ pub fn narrow(top: io.Folder, take files: List<StoredFile>) -> List<List<StoredF
   sets_that_agree(files, readings)
 }
 
-// Divides files whose samples agreed by a hash of all their bytes, and keeps their order. Without
-// this, a set of near copies would have each file compared with every other.
+// Divides files whose samples agreed by a hash of all that's in them, and keeps their order.
+// Without this, a set of near copies would have each file compared with every other.
 pub fn divide(top: io.Folder, take files: List<StoredFile>) -> List<List<StoredFile>> {
   if files.size < 2 { return [] }
   readings = files.map(file => read(top, file, contents.digest))

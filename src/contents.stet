@@ -1,6 +1,7 @@
 // Reads what is in a file. A hash only narrows the search, and never shows that two files match.
 import file_details
 import io
+import sha256
 import unix { FileInfo }
 import xxh
 
@@ -61,9 +62,19 @@ fn sample_offsets(last: Int) -> List<Int> {
   if last == 0 { [0] } else { [0, last / 2, last] }
 }
 
-// Hashes all of a file's bytes.
+// Hashes all of a file's attributes and bytes. Unlike with a fingerprint, nobody can slow a run
+// down by making many different files that have the same one.
 pub fn digest(file: io.File) -> u64 {
-  var hash = xxh.Xxh64.new()
+  var hash = sha256.Sha256.new()
+  attributes = attributes_of(file)
+
+  // The sizes keep one name or value from running into the next.
+  hash.add("{attributes.map(each => (each.name.size, each.value.size))}")
+  for attribute in attributes {
+    hash.add(attribute.name)
+    hash.add(attribute.value)
+  }
+
   file.read_with(chunk => hash.add(chunk))
-  hash.digest()
+  hash.digest().be64(0) else panic("a SHA-256 digest has 32 bytes")
 }

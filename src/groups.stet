@@ -18,16 +18,14 @@ type Outcome = finished | different | turned_away(StoredFile)
 pub fn join(top: io.Folder, set: [StoredFile], is_dry_run: Bool) {
   var pending: List<List<StoredFile>> = [survivors.best_first(set)]
   while pending.pop() is some(ranked) {
-    var queue = Deque.of(ranked)
-    while queue.size > 1 and tasks.yield_now() {
-      var different = fill_group(top, edit queue, is_dry_run)
-      different.reverse()
-      if queue.is_empty() {
-        pending.append(candidates.divide(top, different))
-      } else {
-        // The group ended early, and these may match the next survivor.
-        for file in take different { queue.push_back(file) }
-      }
+    var queue = Deque.of(ranked), different = List<StoredFile>()
+    while queue.size > 1 and different.is_empty() and tasks.yield_now() {
+      different = fill_group(top, edit queue, is_dry_run)
+    }
+
+    // The set holds more than one kind of file, so all that's left is sorted out before going on.
+    if not different.is_empty() {
+      pending.append(candidates.divide(top, queue.into_list() + different.reversed()))
     }
   }
 }
