@@ -87,6 +87,18 @@ test "a survivor that has gone is blamed, so that the next can take over" {
   expect io.read_text("t/sub/b") == "x" and io.list_names("t/sub") == ["b"]
 }
 
+test "a survivor isn't blamed because the copy's folder has gone" {
+  for name in ["t/a", "t/sub/b"] { put(name, "x") }
+  top = io.Folder.open_to_edit("t")
+  survivor = compare.open(top, StoredFile { seen: stat("t/a"), names: ["a"] })
+  (target, compared) = (Place.find(top, "sub/b"), stat("t/sub/b"))
+  io.remove_tree("t/sub")
+  expect relink(survivor, target, compared, none) fails Problem {
+    name: "sub/b",
+    reason: :failed(:missing),
+  }
+}
+
 test "a symbolic link that took the survivor's name isn't used" {
   expect relink_b(() => {
     io.rename("t/a", "t/moved")
