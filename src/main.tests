@@ -314,6 +314,30 @@ test "a file that's removed during a run doesn't come back" with scenarios {
   })
 }
 
+type Mishap = removed | saved | new_mode | folder_removed | folder_moved | folder_read_only
+
+test "whatever happens to one copy, the others are joined and aren't blamed" with scenarios {
+  with_tool(() => {
+    on_disk(() => for name in ["t/a", "t/b", "t/sub/c"] { put(name, "old") })
+    mishap = each(Mishap.all)
+    result = run_interrupted(() => on_disk(() => {
+      // Once it's joined, what happens to it happens to the survivor too.
+      if stat("t/sub/c").is_same_file(stat("t/a")) { return }
+      match mishap {
+        :removed => io.remove("t/sub/c")
+        :saved => put("t/sub/c", "new")
+        :new_mode => file_details.chmod("t/sub/c", 0o600)
+        :folder_removed => io.remove_tree("t/sub")
+        :folder_moved => io.rename("t/sub", "t/moved")
+        :folder_read_only => file_details.chmod("t/sub", 0o555)
+      }
+    })) else return
+
+    expect result.stderr.lines().filter(line => not line.starts_with("samefile: sub")) == []
+    expect on_disk(() => stat("t/b").is_same_file(stat("t/a")))
+  })
+}
+
 test "a copy that gets an outside link during a run isn't counted" with scenarios {
   with_tool(() => {
     on_disk(put_pair)
