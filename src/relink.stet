@@ -123,7 +123,7 @@ fn link_to_spare(survivor: Opened, target: Place, spare: SpareName, matched: Mat
 
   // Either end may be at fault. If the folder can be written, a refusal is about the survivor.
   fail match cause {
-    :missing => source.failure(cause)
+    :missing if source.stat(source.name) is none => source.failure(cause)
     :denied | :unsupported if FileControl.check_write_access_in(folder, "", false) is :done =>
       source.problem(:unlinkable)
     else => target.failure(cause)
