@@ -1,10 +1,11 @@
 import file_details
 import random
 import system { FakeDisk }
-import unix { FileControl, FileInfo, SystemError }
+import unix { FileControl, FileInfo }
+import ./odd_disk { OddDisk }
 import ./report { Reason }
 import ./scan
-import ./trees { link, marked, overwrite_quietly, put, stat }
+import ./trees { link, marked, put, stat }
 
 // The tests read the port's calls, so this needn't do anything.
 type Silent {}
@@ -114,54 +115,6 @@ test "the copies of a file that can't be linked to are joined to each other" {
   for name in ["t/a", "t/b", "t/c"] { put(name, "x") }
   join_tree(() => FileControl.link_in.answer_next(:failed(:unsupported)))
   expect groups_reported() == ["b < c"] and problems_reported() == ["a"]
-}
-
-type OddDisk {
-  limit: Int = 65_000,        // how many links a file can have
-  overwritten: Text? = none,  // a file that another program writes just before a link is made
-}
-
-OddDisk is FileControl {
-  fn link_in(
-    self,
-    from_folder: system.OpenFile,
-    from: [u8],
-    to_folder: system.OpenFile,
-    to: [u8],
-  ) -> FileControl.link_in {
-    if @overwritten is some(name) {
-      overwrite_quietly(name, "new") catch e { panic("{e}") }
-    }
-
-    if FileInfo.stat(:below(from_folder.id(), from), false) is :ok(file) and file.links >= @limit {
-      FileInfo.take_cause.answer_next(SystemError { number: 31 })
-      return :failed(:invalid)
-    }
-
-    FileControl.link_in(from_folder, from, to_folder, to)
-  }
-
-  forward swap_in,
-    remove_in,
-    check_write_access_in,
-    reopen,
-    open_append,
-    append,
-    set_crash_log,
-    set_crash_file,
-    make_pipe_in,
-    remove_folder_in,
-    rename_new_in,
-    symlink_in,
-    any_link_in,
-    chmod_in,
-    chown_in,
-    set_times_in,
-    flock,
-    sync_filesystem,
-    send_to_drive,
-    set_attribute,
-    clone_file
 }
 
 test "a new group starts when the file system refuses more links" {

@@ -1,10 +1,12 @@
 // These tests run the real main on a simulated machine.
 import file_details
 import sim
-import system
+import system { FakeDisk }
+import unix { FileInfo }
 import server/scenarios {
   CommandResult, check_concurrent, main_host, read_file, run_command, write_file,
 }
+import ./odd_disk { OddDisk }
 import ./trees { link, put, read, stat }
 
 fn with_tool(scene: fn()) { scenarios.run(main, autostart: false, scene) }
@@ -117,6 +119,22 @@ test "a leftover spare name is removed only if its bytes have another name" with
     expect result.exit_code == 1 and result.stderr.contains("3.spare: an earlier run left this")
     expect files_in_tree() == [".samefile-0000000000000003.spare", ".samefile-mine.spare", "a"]
   })
+}
+
+// Joins t on a disk where the `protected_users`' files can't lose a name in a sticky folder.
+fn join_protected(protected_users: [Int]) {
+  top = io.Folder.open_to_edit("t")
+  with FileControl = OddDisk { protected_users }, Report = Printer.new() {
+    join_tree(top, scan.scan(top), is_dry_run: false)
+  }
+}
+
+test "an append-only folder doesn't gain a spare name for each copy in each run"
+    with Fs, Disk, FileInfo, FileControl = FakeDisk.new() {
+  for name in ["t/a", "t/archive/b", "t/archive/c", "t/archive/d"] { put(name, "x") }
+  file_details.chmod("t/archive", 0o1755)
+  for _ in 0..2 { join_protected([0]) }
+  expect io.list_names("t/archive") is [_, "b", "c", "d"]
 }
 
 const copies: List<Text> = ["t/a", "t/a2", "t/sub/b", "t/sub/b2"]
