@@ -34,6 +34,8 @@
 - If the survivor can't be read, synced or linked to, it's reported and the next best takes over.
 - Names of the form `.samefile-<16 hex digits>.spare` belong to this program. A later run removes
   one that a kill left behind, unless it's its file's only name, in which case it's reported.
+- Once such a name can't be removed, as in an append-only folder or beside another user's file in a
+  sticky one, that owner's other copies in the folder are left and reported.
 - A run that isn't stopped early syncs its changes before it prints the total.
 - A second run on the same folder exits with 2. Dry runs take no lock.
 - The report leaves out a group that gained no name. Its paths are relative to the folder, and show

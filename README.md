@@ -72,6 +72,7 @@ don't cover what another program does after the last look at a file.
 - That no name or edit is lost to a kill, a power failure, a failing disk, a signal, a second run or
   another program, within the limits below. A simulation tries these at a run's file operations, one
   at a time.
+- That a folder which won't give up a temporary name gets just one for each owner, on reruns too.
 - That a finished run's links survive a power failure, on every disk in the tree.
 
 ## What's checked as it runs

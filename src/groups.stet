@@ -7,6 +7,7 @@ import ./compare { Match, Opened }
 import ./places { Place }
 import ./relink
 import ./report { Group, Joined, Problem, Report }
+import ./spares { StuckFolders }
 import ./stored { StoredFile, freed_by_unlinking, stored_bytes }
 import ./survivors
 
@@ -15,12 +16,12 @@ import ./survivors
 type Outcome = finished | different | turned_away(StoredFile)
 
 // Joins the identical files among `set`, and reports each group. It stops early if it's canceled.
-pub fn join(top: io.Folder, set: [StoredFile], is_dry_run: Bool) {
+pub fn join(top: io.Folder, set: [StoredFile], is_dry_run: Bool, edit stuck: StuckFolders) {
   var pending: List<List<StoredFile>> = [survivors.best_first(set)]
   while pending.pop() is some(ranked) {
     var queue = Deque.of(ranked), different = List<StoredFile>()
     while queue.size > 1 and different.is_empty() and tasks.yield_now() {
-      different = fill_group(top, edit queue, is_dry_run)
+      different = fill_group(top, edit queue, is_dry_run, edit stuck)
     }
 
     // The set holds more than one kind of file, so all that's left is sorted out before going on.
@@ -34,7 +35,12 @@ pub fn join(top: io.Folder, set: [StoredFile], is_dry_run: Bool) {
 // take no more. Returns those that turned out to be different, in the order that they were taken.
 //
 // Copies come from the back, so that the best survivors are left for any later groups.
-fn fill_group(top: io.Folder, edit queue: Deque<StoredFile>, is_dry_run: Bool) -> List<StoredFile> {
+fn fill_group(
+  top: io.Folder,
+  edit queue: Deque<StoredFile>,
+  is_dry_run: Bool,
+  edit stuck: StuckFolders,
+) -> List<StoredFile> {
   best = queue.pop_front() else return []
   survivor = compare.open(top, best) catch e {
     Report.problem(e.name, e.reason)
@@ -43,7 +49,7 @@ fn fill_group(top: io.Folder, edit queue: Deque<StoredFile>, is_dry_run: Bool) -
 
   var group = Group { size: best.seen.size, kept: best.names }, different = List<StoredFile>()
   while tasks.yield_now() and queue.pop_back() is some(file) {
-    match offer(top, survivor, file, is_dry_run, edit group) {
+    match offer(top, survivor, file, is_dry_run, edit group, edit stuck) {
       :finished => {}
       :different => different.push(file)
       :turned_away(rest) => {
@@ -64,6 +70,7 @@ fn offer(
   file: StoredFile,
   is_dry_run: Bool,
   edit group: Group,
+  edit stuck: StuckFolders,
 ) -> Outcome {
   claim before relink.relink(kept, _, compared) {
     last compare.find_match(first, second) returned some(_)
@@ -97,7 +104,10 @@ fn offer(
     return if is_about(problem, survivor) { :turned_away(file) } else { :finished }
   }
 
-  if not is_dry_run { return move_names(top, survivor, file, matched, edit group) }
+  if not is_dry_run {
+    return move_names(top, survivor, file, matched, edit group, edit stuck)
+  }
+
   group.joined.push(forecast(file))
   :finished
 }
@@ -109,6 +119,7 @@ fn move_names(
   file: StoredFile,
   matched: Match,
   edit group: Group,
+  edit stuck: StuckFolders,
 ) -> Outcome {
   // Space is counted only for a file that had no link but the one that was taken from it.
   claim group.freed() == (old group).freed()
@@ -127,6 +138,8 @@ fn move_names(
 
     if not tasks.yield_now() { break }
     last_seen = {
+      if stuck.has(name, file.seen.user) { fail Problem { name, reason: :stuck_folder } }
+
       // Moving a name changes the copy's status, which hides any edit by another program. So the
       // copy is compared again before it loses its last name.
       is_last = index == file.names.size - 1
@@ -144,6 +157,7 @@ fn move_names(
         relink.LinkLimit(_) => group.is_full = true
         Problem(problem) => {
           Report.problem(problem.name, problem.reason)
+          if problem.reason is :spare_left(_) { stuck.add(name, file.seen.user) }
           if not is_about(problem, survivor) {
             // If the copy itself has changed, its other names stay with it too.
             if problem.reason is :changed | :being_written { break } else { continue }

@@ -22,7 +22,8 @@ fn join_tree(meanwhile: fn() fails io.Error) {
   top = io.Folder.open_to_edit("t")
   sets = candidates.narrow(top, scan.scan(top).files)
   meanwhile()
-  for set in sets { join(top, set, is_dry_run: false) }
+  var stuck = StuckFolders.new()
+  for set in sets { join(top, set, is_dry_run: false, edit stuck) }
 }
 
 // Each group that was reported, as in "a < c b" if a was kept.

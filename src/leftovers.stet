@@ -1,27 +1,54 @@
-// Removes the spare names that a killed run left behind.
+// Removes the spare names that an earlier run left behind.
 //
-// One may be an extra link to a survivor, or the last name of a copy that had just been replaced.
-// Both are scanned and joined like any other file, so that by now each is just an extra link.
+// Most are extra links to a file in the tree, and are removed before any joining. One may also be
+// the last name of a copy that had just been replaced. That's joined like any other file, so that
+// afterward it's an extra link too.
 import io
+import unix { Metadata }
 import ./places { Place }
 import ./relink
 import ./report { Report }
-import ./spares { SpareName, is_spare }
+import ./spares { SpareName, StuckFolders, is_spare }
 import ./stored { StoredFile }
 
-pub fn find(files: [StoredFile]) -> List<Text> {
-  files.flat_map(file => file.names.filter(path => is_spare(last_part(path))))
+pub data Leftover { path: Text, owner: Int }
+
+// Takes the spare names away from each file that has a real name too, and returns them.
+pub fn take_extra(edit files: [StoredFile]) -> List<Leftover> {
+  var extra = List<Leftover>()
+  for edit file in files {
+    found = leftovers_of(file)
+    if 0 < found.size < file.names.size {
+      file = StoredFile {
+        seen: Metadata { ..file.seen, links: file.seen.links - found.size },
+        names: file.names.filter(path => not is_spare(last_part(path))),
+      }
+
+      extra.append(found)
+    }
+  }
+
+  extra
+}
+
+pub fn find(files: [StoredFile]) -> List<Leftover> { files.flat_map(leftovers_of) }
+
+fn leftovers_of(file: StoredFile) -> List<Leftover> {
+  file.names
+    .filter(path => is_spare(last_part(path)))
+    .map(path => Leftover { path, owner: file.seen.user })
 }
 
 // A file that has no other name is kept and reported, since its bytes may be nowhere else.
-pub fn remove(top: io.Folder, paths: [Text]) {
-  for path in paths {
+pub fn remove(top: io.Folder, leftovers: [Leftover], edit stuck: StuckFolders) {
+  for leftover in leftovers {
     {
-      place = Place.find(top, path)
-      spare = SpareName.of(place.name) else panic("find only returns spare names")
-      if not relink.remove_if_extra(place, spare) { fail place.problem(:unmatched_spare) }
+      place = Place.find(top, leftover.path)
+      spare = SpareName.of(place.name) else panic("a leftover has a spare name")
+      if not relink.remove_if_extra(place, spare) { Report.problem(place.path, :unmatched_spare) }
     } catch problem {
       Report.problem(problem.name, problem.reason)
+      stuck.add(leftover.path, leftover.owner)
     }
   }
 }

@@ -12,6 +12,7 @@ import ./leftovers
 import ./relink
 import ./report { Printer, Report }
 import ./scan
+import ./spares { StuckFolders }
 
 // No real name is ever missing: only spare names are made, removed or renamed away, and a swap
 // leaves both of its names in place.
@@ -57,14 +58,18 @@ Options is cli.Cli { folder as "FOLDER", is_dry_run as "-n --dry-run" }
 const grace = 30s
 
 fn join_tree(top: io.Folder, take tree: scan.Tree, is_dry_run: Bool) {
-  spare_paths = leftovers.find(tree.files)
+  var stuck = StuckFolders.new()
+  extra_spares = leftovers.take_extra(edit tree.files)
+  if not is_dry_run { leftovers.remove(top, extra_spares, edit stuck) }
+
+  other_spares = leftovers.find(tree.files)
   for set in candidates.narrow(top, take tree.files) {
     if tasks.is_canceled() { return }
-    groups.join(top, set, is_dry_run)
+    groups.join(top, set, is_dry_run, edit stuck)
   }
 
   if is_dry_run or tasks.is_canceled() { return }
-  leftovers.remove(top, spare_paths)
+  leftovers.remove(top, other_spares, edit stuck)
 
   // Until this, a power failure could bring back the copies that were reported as freed.
   for path in tree.disks {

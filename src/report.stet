@@ -9,6 +9,7 @@ pub type Reason =
   | being_written
   | unlinkable
   | spare_left(Text)
+  | stuck_folder
   | unmatched_spare
 
 // `name` is the path, below the top of the tree, of the file that is at fault.
@@ -100,6 +101,7 @@ fn explain(reason: Reason) -> Text {
     :unlinkable =>
       "it can't be linked to: it's immutable or another user's, or its disk has no links"
     :spare_left(spare) => "the temporary name {spare} is still in its folder"
+    :stuck_folder => "its folder won't let a temporary name be removed, so no more are made there"
     :unmatched_spare => "an earlier run left this, and it was kept because it has no other name"
   }
 }

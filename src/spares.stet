@@ -14,6 +14,23 @@ pub fn is_spare(name: Str) -> Bool {
 
 pub fn new_name() -> SpareName { "{prefix}{Random.below(1 << 62).hex(digit_count)}{suffix}" }
 
+// The folders in which a spare name couldn't be removed, so that no more are made there. An
+// append-only folder keeps every name, but a sticky one only other users', so the owner counts too.
+pub type StuckFolders { entries: Set<(Text, Int)> }
+
+pub fn StuckFolders.new() -> StuckFolders { StuckFolders { entries: Set() } }
+
+// For both of these, `path` is that of any name in the folder.
+pub fn StuckFolders.add(edit self, path: Str, owner: Int) {
+  _ = @entries.add((folder_of(path), owner))
+}
+
+pub fn StuckFolders.has(self, path: Str, owner: Int) -> Bool {
+  @entries.has((folder_of(path), owner))
+}
+
+fn folder_of(path: Str) -> Text { path[..path.find_last('/') else 0] }
+
 expect is_spare(new_name())
 expect not is_spare(each("", ".samefile-.spare", ".samefile-my-own-long-name.spare", "a.spare"))
 expect not is_spare(".samefile-{"0".repeat(each(15, 17))}.spare")
