@@ -41,6 +41,8 @@ fn fill_group(
   is_dry_run: Bool,
   edit stuck: StuckFolders,
 ) -> List<StoredFile> {
+  claim Report.group.calls.size <= 1
+
   best = queue.pop_front() else return []
   survivor = compare.open(top, best) catch e {
     Report.problem(e.name, e.reason)
@@ -92,6 +94,15 @@ fn offer(
       or (any io.File.sync(synced) returned _ { synced.handle == survivor.file.handle })
   }
 
+  // A real run counts only a copy that lost its last link, and a dry run only a matching copy whose
+  // links are all in the tree.
+  claim if not is_dry_run { counts_only_a_last_link(old group, group) }
+  claim if is_dry_run and group.freed() != (old group).freed() {
+    compare.find_match returned some(_)
+      and file.seen.links <= file.names.size
+      and group.freed() == (old group).freed() + file.seen.blocks * 512
+  }
+
   matched = {
     // The copy is closed again after this line. NFS can't replace an open file in one step.
     found = compare.find_match(survivor, compare.open(top, file)) else return :different
@@ -112,6 +123,14 @@ fn offer(
   :finished
 }
 
+// Space is counted only for a file that had no link but the one that was taken from it.
+spec fn counts_only_a_last_link(before: Group, after: Group) -> Bool {
+  after.freed() == before.freed()
+    or (any relink.relink returned last_seen {
+      last_seen.links == 1 and after.freed() == before.freed() + last_seen.blocks * 512
+    })
+}
+
 // Gives each name of `file` to the survivor, and adds those that moved to `group`.
 fn move_names(
   top: io.Folder,
@@ -121,11 +140,7 @@ fn move_names(
   edit group: Group,
   edit stuck: StuckFolders,
 ) -> Outcome {
-  // Space is counted only for a file that had no link but the one that was taken from it.
-  claim group.freed() == (old group).freed()
-    or (any relink.relink(_, _, _) returned last_seen {
-      last_seen.links == 1 and group.freed() == (old group).freed() + last_seen.blocks * 512
-    })
+  claim counts_only_a_last_link(old group, group)
 
   var joined = Joined { names: [], freed: none }, outcome = Outcome.finished
   for index, name in file.names {
