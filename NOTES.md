@@ -12,6 +12,15 @@
   as freed once the copy's last link is gone. Telling needs an ioctl, which Stet can't make itself.
 - **Does a moved access time break rule 6?** Linux may move one whenever a file is read, even in a
   dry run, and Stet can't open a file with O_NOATIME. Mounting with `noatime` avoids it.
+- **Should a folder's growth come off the savings?** It doesn't, so a small run can say "freed 4,096
+  bytes" while the disk loses as much. The total could show it, but a dry run couldn't foresee it.
+- **Should a disk that can't swap names, such as NFS, be refused?** It's joined, by a check and a
+  rename. A save in the instant between those is lost, and the run still exits with 0.
+- **Do inode flags have to match?** They don't, since reading them needs an ioctl. So a name can take
+  on the survivor's `nodump` flag (`chattr +d`), and drop out of a backup that honors it.
+- **Should a link that's refused between two project quotas start a new group?** Only the limit on
+  links does. The other project's copies are reported, and a run on its own folder joins them.
+  Retrying would compare each copy once for every project.
 
 ## Rules that must always hold
 1. Every name reads the same bytes after a run as before it. Files are joined only if all their
@@ -41,3 +50,5 @@
 - The report leaves out a group that gained no name. Its paths are relative to the folder, and show
   control characters and invalid bytes as U+FFFD.
 - A run that a signal stops while it's joining prints its totals, and then ends by that signal.
+- A closed pipe stops a run as a signal does. If the report can't be written for another reason, such
+  as a full disk, the run goes on and exits with 101.
