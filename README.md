@@ -91,10 +91,11 @@ Symbolic links are never followed, and the runtime denies any path outside the f
   swapped, or in the same tick of the disk's clock as the file's previous change. If one comes while
   a copy's earlier names are being moved, those may show the survivor, but the last name keeps the
   edit and is reported.
-- An edit to the survivor that comes as a name is being joined to it shows in that name, as any later
-  one does.
-- Nothing says beforehand that a folder is append-only, so the first temporary name there stays until
-  the folder allows a later run to remove it. So does one for another user's file in a sticky folder.
+- An edit to the survivor that comes as a name is being joined to it shows in that name, as any
+  later one does.
+- Nothing says beforehand that a folder is append-only, so the first temporary name there stays
+  until the folder lets a later run remove it. So does one for another user's file in a sticky
+  folder.
 - Linux only tells of open writers on a local disk, and for your own files unless you're root. It
   lists `trusted.*` attributes only to root.
 - Where names can't be swapped, as on NFS, it checks and then renames. No name goes missing, but a

@@ -163,8 +163,8 @@ test "a copy that turns out to have changed keeps all of its names" {
   expect groups_reported() == [] and problems_reported() == ["b1"]
 }
 
-// A comparison of two small files takes one read of each.
-fn comparisons() -> Int { Disk.read_at_yielding.calls.size / 2 }
+// How many times a whole file was read. A small one takes two calls, and the second finds its end.
+fn whole_reads() -> Int { Disk.read_at_yielding.calls.size / 2 }
 
 test "near copies that can't be linked to aren't each compared with every other" {
   for folder in ["old", "new"] {
@@ -173,7 +173,7 @@ test "near copies that can't be linked to aren't each compared with every other"
 
   join_tree(() => { Fs.supports_links = false })
   expect problems_reported().size == 50
-  expect comparisons() <= 400
+  expect whole_reads() <= 400
 }
 
 // Gives a file attributes that spell `number` in binary, but read the same when run together.
@@ -199,7 +199,8 @@ type Difference = in_bytes | in_attributes | in_both
 type Obstacle = nothing | no_links | link_limit | failing_syncs
 type CopyCount = Int where 1 <= it <= 4
 
-// Sampling, dividing and comparing each read a file's attributes or its bytes, or both.
+// Each file can cost three comparisons of two files: one that finds it different, one that joins
+// it, and one in which it drops out as a survivor. It's also hashed once, and sampled once.
 test "the reading grows only in step with the files, however alike they are" (
   difference: Difference,
   obstacle: Obstacle,
@@ -221,7 +222,7 @@ test "the reading grows only in step with the files, however alike they are" (
   }
 
   expect FileInfo.read_attributes.calls.size <= 8 * kinds.size
-  expect Disk.read_at_yielding.calls.size <= 8 * kinds.size
+  expect whole_reads() <= 7 * kinds.size
 }
 
 // The large ones have the same samples.
