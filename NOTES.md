@@ -1,38 +1,27 @@
 # Notes
 
-## Open questions
-- **Should a copy that has a link outside the tree be joined at all?** The spec only says that it
-  isn't counted as freed. Such a file is preferred as the survivor. If there are several, the names
-  that the others have inside the tree are joined too, and count for nothing.
-- **Do extended attributes have to match?** The spec names bytes, owners and modes. But an access
-  list or a capability is an attribute, and joining would change who may do what. So they have to.
-- **Should empty files be joined?** They aren't. It would free no data blocks, and they're often
-  locks or logs that are about to be written.
-- **What about blocks that a snapshot or a reflink shares,** as on Btrfs, XFS or ZFS? They're counted
-  as freed once the copy's last link is gone. Telling needs an ioctl, which Stet can't make itself.
-- **Does a moved access time break rule 6?** Linux may move one whenever a file is read, even in a
-  dry run, and Stet can't open a file with O_NOATIME. Mounting with `noatime` avoids it.
-- **Should a folder's growth come off the savings?** It doesn't, so a small run can say "freed 4,096
-  bytes" while the disk loses as much. The total could show it, but a dry run couldn't foresee it.
-- **Should a disk that can't swap names, such as NFS, be refused?** It's joined, by a check and a
-  rename. A save in the instant between those is lost, and the run still exits with 0.
-- **Do inode flags have to match?** They don't, since reading them needs an ioctl. So a name can take
-  on the survivor's `nodump` flag (`chattr +d`), and drop out of a backup that honors it.
-- **Should a link that's refused between two project quotas start a new group?** Only the limit on
-  links does. The other project's copies are reported, and a run on its own folder joins them.
-  Retrying would compare each copy once for every project.
-
 ## Rules that must always hold
+The tree is all the folders that a run is given. Every rule holds across them.
+
 1. Every name reads the same bytes after a run as before it. Files are joined only if all their
    bytes match.
 2. No file's owner, group, mode or extended attributes change. Files are joined only if those match.
 3. No name is ever missing, even for a moment, and even if the run is killed or the power fails.
-4. Space is counted as freed only if a copy's last link is gone. A copy that still has a link outside
-   the tree is never counted.
+4. Space is counted as freed only if a copy's last link is gone, and only once. A copy that still has
+   a link anywhere, inside the tree or outside it, is never counted.
 5. When the file system refuses more links, the other copies are still joined, in a new group.
-6. Nothing outside the tree is replaced or removed, and a dry run changes nothing at all.
+6. Nothing outside the tree is replaced or removed, and a dry run changes nothing, except that
+   reading may move access times.
+7. A file that's left out, or that has any excluded name, gains no name and loses none.
+8. A refusal exits with 2, says why on standard error, prints no report and changes nothing.
+9. With one folder, `--exclude`, `--min-size` and `--older-than` change no answer unless they're given.
 
 ## Other rules
+- A copy that has a link outside the tree is preferred as the survivor. If there are several, the
+  names that the others have inside the tree are joined too, and count for nothing.
+- Empty files are never joined. They count as examined, unless they're left out.
+- Only the limit on links starts a new group. If a link is refused between two project quotas, the
+  other project's copies are reported, and a run on its own folder joins them.
 - A joined name takes on the survivor's timestamps, and its folder's modification time moves.
 - The scan enters other file systems that are mounted in the tree, but files are only joined within
   one mount. A folder that's mounted twice is scanned once.
@@ -46,9 +35,28 @@
 - Once such a name can't be removed, as in an append-only folder or beside another user's file in a
   sticky one, that owner's other copies in the folder are left and reported.
 - A run that isn't stopped early syncs its changes before it prints the total.
-- A second run on the same folder exits with 2. Dry runs take no lock.
-- The report leaves out a group that gained no name. Its paths are relative to the folder, and show
-  control characters and invalid bytes as U+FFFD.
+- A run is refused if another holds one of the very folders that it's given. A dry run holds none.
+  On one folder it takes no lock. On several, it's refused as a real run is, and to find that out it
+  takes a shared lock on each for an instant.
+- The report leaves out a group that gained no name. Its paths are relative to the folder, or with
+  several start with their folder as typed, less trailing slashes. They show control characters and
+  invalid bytes as U+FFFD.
 - A run that a signal stops while it's joining prints its totals, and then ends by that signal.
 - A closed pipe stops a run as a signal does. If the report can't be written for another reason, such
   as a full disk, the run goes on and exits with 101.
+
+## What a run covers
+- Folders are scanned in the order given, which settles a tie between survivors. One that's given
+  twice or lies inside another is refused as an overlap, even if an `--exclude` would part them.
+- `--exclude` leaves out each name that matches, and an excluded folder is never entered. A FOLDER
+  itself is never excluded. An empty pattern is refused.
+- A pattern with a slash is refused if it matches nothing that the scan meets. So is one that only
+  matches inside an excluded folder. A name that two patterns match counts once, and meets both.
+- Once a run has excluded anything, it leaves out every file with more links than it found names for.
+- `--min-size` leaves out files shorter than SIZE bytes. `--older-than` leaves out those modified less
+  than DAYS times 24 hours before the run began, so even 0 leaves out a file that's dated after that.
+- A value is only digits, and for a size a capital K, M or G. It overflows if its bytes or seconds
+  come to 2^63 or more. If either option is repeated, the last value counts.
+- A file that's left out is never read, keeps even a leftover temporary name, isn't examined, and is
+  no problem for the exit code. It's counted once: as too small, else too new, else linked elsewhere.
+- The "left out" line is printed if any of the three options is given, even if all its counts are 0.

@@ -98,7 +98,10 @@ Symbolic links are never followed, and the runtime denies any path outside the f
   folder.
 - Linux only tells of open writers on a local disk, and for your own files unless you're root. It
   lists `trusted.*` attributes only to root.
+- Inode flags don't have to match, since it can't read them. So a name can take on the survivor's
+  `nodump` flag (`chattr +d`), and drop out of a backup that honors it.
 - Where names can't be swapped, as on NFS, it checks and then renames. No name goes missing, but a
-  save or a write in the instant between those two is lost, and a new link is missed.
+  save or a write in the instant between those two is lost, and a new link is missed. The run still
+  exits with 0.
 - A dry run can't know that the file system will refuse a link, so it may promise too much. And like
-  any reader, it may move the access times of what it reads.
+  any reader, it may move the access times of what it reads. Mounting with `noatime` avoids that.
