@@ -7,8 +7,8 @@ import ./trees { link, marked, put, set_attribute }
 with Fs, Disk, FileInfo, FileControl = FakeDisk.new(), Report = Printer.new()
 
 fn sets_found() -> List<List<Text>> {
-  top = io.Folder.open_to_read("t")
-  narrow(top, scan.scan(top).files).map(set => set.map(file => file.names[0]))
+  tops = trees.open_to_read(["t"])
+  narrow(tops, scan.scan(tops).files).map(set => set.map(file => file.names[0]))
 }
 
 test "candidates agree on size, bytes, owner, group, mode and attributes" {

@@ -6,16 +6,17 @@ import unix { Metadata }
 import ./contents
 import ./places { Place }
 import ./stored { StoredFile, is_still, is_unchanged, traits_of }
+import ./tops { Tops }
 
 const chunk_bytes = 1 << 20
 
 // A stored file that's open for reading. `seen` is what the scan saw.
 pub data Opened { place: Place, file: io.File, seen: Metadata }
 
-pub fn open(top: io.Folder, stored: StoredFile) -> Opened {
+pub fn open(tops: Tops, stored: StoredFile) -> Opened {
   claim if succeeds { result.seen == stored.seen }
 
-  place = Place.find(top, stored.name())
+  place = Place.find(tops, stored.name())
   file = place.folder().open(place.name) catch e { fail place.failure(e.reason) }
   Opened { place, file, seen: stored.seen }
 }

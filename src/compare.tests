@@ -8,8 +8,8 @@ with Fs, Disk, FileInfo, FileControl = FakeDisk.new()
 fn scanned(name: Str) -> StoredFile { StoredFile { seen: stat("t/{name}"), names: [name] } }
 
 fn match_up(first: StoredFile, second: StoredFile) -> Bool {
-  top = io.Folder.open_to_read("t")
-  find_match(open(top, first), open(top, second)) is not none
+  tops = trees.open_to_read(["t"])
+  find_match(open(tops, first), open(tops, second)) is not none
 }
 
 test "files are identical just when their bytes are" (first: List<Bool>, second: List<Bool>) {
@@ -82,13 +82,16 @@ test "a file that was replaced or changed since the scan is the one that's blame
 test "a file that had the name only while it was opened isn't compared in the real one's place" {
   put("t/a", "x")
   put("t/b", "y")
-  top = io.Folder.open_to_read("t")
+  tops = trees.open_to_read(["t"])
   real = scanned("b")
   io.rename("t/b", "aside")
   put("t/b", "x")
-  stranger = open(top, real)
+  stranger = open(tops, real)
   io.rename("aside", "t/b")
-  expect find_match(open(top, scanned("a")), stranger) fails Problem { name: "b", reason: :changed }
+  expect find_match(open(tops, scanned("a")), stranger) fails Problem {
+    name: "b",
+    reason: :changed,
+  }
 }
 
 test "a file that is open for writing is refused" {

@@ -10,23 +10,24 @@ import ./report { Group, Joined, Problem, Report }
 import ./spares { StuckFolders }
 import ./stored { StoredFile, freed_by_unlinking, stored_bytes }
 import ./survivors
+import ./tops { Tops }
 
 // What came of offering a file to a survivor. With `turned_away`, the survivor can take no more,
 // and the file has the names that are left for the next one.
 type Outcome = finished | different | turned_away(StoredFile)
 
 // Joins the identical files among `set`, and reports each group. It stops early if it's canceled.
-pub fn join(top: io.Folder, set: [StoredFile], is_dry_run: Bool, edit stuck: StuckFolders) {
+pub fn join(tops: Tops, set: [StoredFile], is_dry_run: Bool, edit stuck: StuckFolders) {
   var pending: List<List<StoredFile>> = [survivors.best_first(set)]
   while pending.pop() is some(ranked) {
     var queue = Deque.of(ranked), different = List<StoredFile>()
     while queue.size > 1 and different.is_empty() and tasks.yield_now() {
-      different = fill_group(top, edit queue, is_dry_run, edit stuck)
+      different = fill_group(tops, edit queue, is_dry_run, edit stuck)
     }
 
     // The set holds more than one kind of file, so all that's left is sorted out before going on.
     if not different.is_empty() {
-      pending.append(candidates.divide(top, queue.into_list() + different.reversed()))
+      pending.append(candidates.divide(tops, queue.into_list() + different.reversed()))
     }
   }
 }
@@ -36,7 +37,7 @@ pub fn join(top: io.Folder, set: [StoredFile], is_dry_run: Bool, edit stuck: Stu
 //
 // Copies come from the back, so that the best survivors are left for any later groups.
 fn fill_group(
-  top: io.Folder,
+  tops: Tops,
   edit queue: Deque<StoredFile>,
   is_dry_run: Bool,
   edit stuck: StuckFolders,
@@ -44,14 +45,14 @@ fn fill_group(
   claim Report.group.calls.size <= 1
 
   best = queue.pop_front() else return []
-  survivor = compare.open(top, best) catch e {
+  survivor = compare.open(tops, best) catch e {
     Report.problem(e.name, e.reason)
     return []
   }
 
   var group = Group { size: best.seen.size, kept: best.names }, different = List<StoredFile>()
   while tasks.yield_now() and queue.pop_back() is some(file) {
-    match offer(top, survivor, file, is_dry_run, edit group, edit stuck) {
+    match offer(tops, survivor, file, is_dry_run, edit group, edit stuck) {
       :finished => {}
       :different => different.push(file)
       :turned_away(rest) => {
@@ -67,7 +68,7 @@ fn fill_group(
 
 // Joins `file` to the survivor if they're identical, and adds it to `group`.
 fn offer(
-  top: io.Folder,
+  tops: Tops,
   survivor: Opened,
   file: StoredFile,
   is_dry_run: Bool,
@@ -105,7 +106,7 @@ fn offer(
 
   matched = {
     // The copy is closed again after this line. NFS can't replace an open file in one step.
-    found = compare.find_match(survivor, compare.open(top, file)) else return :different
+    found = compare.find_match(survivor, compare.open(tops, file)) else return :different
 
     // If the survivor were only in memory, a power failure could take every copy's bytes with it.
     if not is_dry_run and group.joined.is_empty() { survivor.sync() }
@@ -116,7 +117,7 @@ fn offer(
   }
 
   if not is_dry_run {
-    return move_names(top, survivor, file, matched, edit group, edit stuck)
+    return move_names(tops, survivor, file, matched, edit group, edit stuck)
   }
 
   group.joined.push(forecast(file))
@@ -133,7 +134,7 @@ spec fn counts_only_a_last_link(before: Group, after: Group) -> Bool {
 
 // Gives each name of `file` to the survivor, and adds those that moved to `group`.
 fn move_names(
-  top: io.Folder,
+  tops: Tops,
   survivor: Opened,
   file: StoredFile,
   matched: Match,
@@ -161,12 +162,12 @@ fn move_names(
       latest: Match? = if index == 0 {
         matched
       } else if is_last {
-        compare_again(top, survivor, file.seen, name)
+        compare_again(tops, survivor, file.seen, name)
       } else {
         none
       }
 
-      relink.relink(survivor, Place.find(top, name), file.seen, latest)
+      relink.relink(survivor, Place.find(tops, name), file.seen, latest)
     } catch failure {
       match failure {
         relink.LinkLimit(_) => group.is_full = true
@@ -192,8 +193,8 @@ fn move_names(
   outcome
 }
 
-fn compare_again(top: io.Folder, survivor: Opened, seen: Metadata, name: Str) -> Match {
-  compare.find_match(survivor, compare.open(top, StoredFile { seen, names: [name] }))
+fn compare_again(tops: Tops, survivor: Opened, seen: Metadata, name: Str) -> Match {
+  compare.find_match(survivor, compare.open(tops, StoredFile { seen, names: [name] }))
     else fail Problem { name, reason: :changed }
 }
 

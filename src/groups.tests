@@ -19,11 +19,11 @@ with Fs, Disk, FileInfo, FileControl = FakeDisk.new(), Report = Silent {}
 
 // Scans t, calls `meanwhile`, and joins what the scan found.
 fn join_tree(meanwhile: fn() fails io.Error) {
-  top = io.Folder.open_to_edit("t")
-  sets = candidates.narrow(top, scan.scan(top).files)
+  tops = trees.open_to_edit(["t"])
+  sets = candidates.narrow(tops, scan.scan(tops).files)
   meanwhile()
   var stuck = StuckFolders.new()
-  for set in sets { join(top, set, is_dry_run: false, edit stuck) }
+  for set in sets { join(tops, set, is_dry_run: false, edit stuck) }
 }
 
 // Each group that was reported, as in "a < c b" if a was kept.

@@ -3,13 +3,13 @@
 // Most are extra links to a file in the tree, and are removed before any joining. One may also be
 // the last name of a copy that had just been replaced. That's joined like any other file, so that
 // afterward it's an extra link too.
-import io
 import unix { Metadata }
 import ./places { Place }
 import ./relink
 import ./report { Report }
 import ./spares { SpareName, StuckFolders, is_spare }
 import ./stored { StoredFile }
+import ./tops { Tops }
 
 pub data Leftover { path: Text, owner: Int }
 
@@ -40,10 +40,10 @@ fn leftovers_of(file: StoredFile) -> List<Leftover> {
 }
 
 // A file that has no other name is kept and reported, since its bytes may be nowhere else.
-pub fn remove(top: io.Folder, leftovers: [Leftover], edit stuck: StuckFolders) {
+pub fn remove(tops: Tops, leftovers: [Leftover], edit stuck: StuckFolders) {
   for leftover in leftovers {
     {
-      place = Place.find(top, leftover.path)
+      place = Place.find(tops, leftover.path)
       spare = SpareName.of(place.name) else panic("a leftover has a spare name")
       if not relink.remove_if_extra(place, spare) { Report.problem(place.path, :unmatched_spare) }
     } catch problem {

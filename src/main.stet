@@ -13,6 +13,7 @@ import ./relink
 import ./report { Printer, Report }
 import ./scan
 import ./spares { StuckFolders }
+import ./tops { Tops }
 
 // No real name is ever missing: only spare names are made, removed or renamed away, and a swap
 // leaves both of its names in place.
@@ -57,23 +58,24 @@ Options is cli.Cli { folder as "FOLDER", is_dry_run as "-n --dry-run" }
 // How long a run has to finish its current name and its report, after a signal.
 const grace = 30s
 
-fn join_tree(top: io.Folder, take tree: scan.Tree, is_dry_run: Bool) {
+fn join_tree(tops: Tops, take tree: scan.Tree, is_dry_run: Bool) {
   var stuck = StuckFolders.new()
   extra_spares = leftovers.take_extra(edit tree.files)
-  if not is_dry_run { leftovers.remove(top, extra_spares, edit stuck) }
+  if not is_dry_run { leftovers.remove(tops, extra_spares, edit stuck) }
 
   other_spares = leftovers.find(tree.files)
-  for set in candidates.narrow(top, take tree.files) {
+  for set in candidates.narrow(tops, take tree.files) {
     if tasks.is_canceled() { return }
-    groups.join(top, set, is_dry_run, edit stuck)
+    groups.join(tops, set, is_dry_run, edit stuck)
   }
 
   if is_dry_run or tasks.is_canceled() { return }
-  leftovers.remove(top, other_spares, edit stuck)
+  leftovers.remove(tops, other_spares, edit stuck)
 
   // Until this, a power failure could bring back the copies that were reported as freed.
   for path in tree.disks {
-    top.sync_tree(path) catch e { Report.problem(path, :failed(e.reason)) }
+    (top, below) = tops.locate(path)
+    top.folder.sync_tree(below) catch e { Report.problem(path, :failed(e.reason)) }
   }
 }
 
@@ -95,13 +97,14 @@ fn run(options: Options) -> u8 {
   path = options.folder.path()
   top = if options.is_dry_run { io.Folder.open_to_read(path) } else { io.Folder.open_to_edit(path) }
   _lock = if options.is_dry_run { none } else { lock(top) }
+  tops = Tops.of([(options.folder.text(), top)])
   var printer = Printer.new(options.is_dry_run)
-  tree = with Report = edit printer { scan.scan(top) }
+  tree = with Report = edit printer { scan.scan(tops) }
   examined = tree.files.size
 
   // A signal stops the work between two names, so it leaves no spare name and a true report.
   (_, received) = sockets.until_signal([:int, :term, :hup], grace, () => {
-    with Report = edit printer { join_tree(top, tree, options.is_dry_run) }
+    with Report = edit printer { join_tree(tops, tree, options.is_dry_run) }
   })
 
   printer.print_totals(examined, was_stopped: received is not none)

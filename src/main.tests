@@ -123,9 +123,9 @@ test "a leftover spare name is removed only if its bytes have another name" with
 
 // Joins t on a disk where the `protected_users`' files can't lose a name in a sticky folder.
 fn join_protected(protected_users: [Int]) {
-  top = io.Folder.open_to_edit("t")
+  tops = trees.open_to_edit(["t"])
   with FileControl = OddDisk { protected_users }, Report = Printer.new() {
-    join_tree(top, scan.scan(top), is_dry_run: false)
+    join_tree(tops, scan.scan(tops), is_dry_run: false)
   }
 }
 

@@ -6,22 +6,27 @@ import system { FsError }
 import unix { Metadata }
 import ./report { Problem, Reason }
 import ./stored { is_unchanged }
+import ./tops { Tops }
 
 pub type Place {
   top: read io.Folder,
   subfolder: io.Folder?,    // none for a name that's directly in the top
   pub readonly name: Text,  // the last part of the path
-  pub readonly path: Text,  // from the top of the tree
+  pub readonly path: Text,  // as the report gives it
 }
 
-pub fn Place.find(top: io.Folder, path: Str) -> Place {
+pub fn Place.find(tops: Tops, path: Str) -> Place {
   claim if succeeds { result.path == path }
 
-  (parent, some(name)) = path.cut_last('/')
-    else return Place { top, subfolder: none, name: path, path }
+  (top, below) = tops.locate(path)
+  (parent, some(name)) = below.cut_last('/')
+    else return Place { top: top.folder, subfolder: none, name: below, path }
 
-  folder = top.subfolder(parent) catch e { fail Problem { name: path, reason: :failed(e.reason) } }
-  Place { top, subfolder: folder, name, path }
+  folder = top.folder.subfolder(parent) catch e {
+    fail Problem { name: path, reason: :failed(e.reason) }
+  }
+
+  Place { top: top.folder, subfolder: folder, name, path }
 }
 
 pub fn Place.folder(self) -> read io.Folder { @subfolder else @top }

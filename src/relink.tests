@@ -11,11 +11,11 @@ with Fs, Disk, FileInfo, FileControl = FakeDisk.new()
 // Makes t/a and t/sub/b, calls `meanwhile`, and then gives b's name to a.
 fn relink_b(meanwhile: fn() fails io.Error) -> Metadata {
   for name in ["t/a", "t/sub/b"] { put(name, "x") }
-  top = io.Folder.open_to_edit("t")
-  survivor = compare.open(top, StoredFile { seen: stat("t/a"), names: ["a"] })
+  tops = trees.open_to_edit(["t"])
+  survivor = compare.open(tops, StoredFile { seen: stat("t/a"), names: ["a"] })
   compared = stat("t/sub/b")
   meanwhile()
-  relink(survivor, Place.find(top, "sub/b"), compared, none)
+  relink(survivor, Place.find(tops, "sub/b"), compared, none)
 }
 
 fn expect_b_is_left(contents: Str) {
@@ -89,9 +89,9 @@ test "a survivor that has gone is blamed, so that the next can take over" {
 
 test "a survivor isn't blamed because the copy's folder has gone" {
   for name in ["t/a", "t/sub/b"] { put(name, "x") }
-  top = io.Folder.open_to_edit("t")
-  survivor = compare.open(top, StoredFile { seen: stat("t/a"), names: ["a"] })
-  (target, compared) = (Place.find(top, "sub/b"), stat("t/sub/b"))
+  tops = trees.open_to_edit(["t"])
+  survivor = compare.open(tops, StoredFile { seen: stat("t/a"), names: ["a"] })
+  (target, compared) = (Place.find(tops, "sub/b"), stat("t/sub/b"))
   io.remove_tree("t/sub")
   expect relink(survivor, target, compared, none) fails Problem {
     name: "sub/b",
@@ -135,8 +135,8 @@ test "a copy whose swap can't be undone is kept under the spare name, which is r
 test "a folder with a spare name isn't taken for an extra link" {
   spare = spares.new_name()
   io.make_folders("t/{spare}")
-  top = io.Folder.open_to_edit("t")
-  expect not remove_if_extra(Place.find(top, spare), spare)
+  tops = trees.open_to_edit(["t"])
+  expect not remove_if_extra(Place.find(tops, spare), spare)
   expect io.exists("t/{spare}")
 }
 

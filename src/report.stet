@@ -12,7 +12,7 @@ pub type Reason =
   | stuck_folder
   | unmatched_spare
 
-// `name` is the path, below the top of the tree, of the file that is at fault.
+// `name` is the path in the tree of the file that is at fault.
 pub data Problem { name: Text, reason: Reason }
 
 // A copy's names that now lead to the survivor. `freed` is in bytes, and is none if the copy still

@@ -1,28 +1,36 @@
 // Finds the stored files in a tree, and the names that each has there.
 import file_details
 import file_trees
-import io
 import system
 import unix { Metadata }
 import ./report { Report }
 import ./stored { StoredFile }
+import ./tops { Top, Tops }
 
-// `files` are in the order of their first names. `disks` has the first folder found on each disk.
+// `files` are in the order of their first names. `disks` has the first folder found on each disk
+// below each top.
 pub data Tree { files: List<StoredFile>, disks: List<Text> }
 
 type Inventory {
   files: Map<(Int, Int), StoredFile> = Map(),  // by device and inode
   folders: Set<(Int, Int)> = Set(),
-  disks: Map<Int, Text> = Map(),  // by device
+  disks: List<Text> = [],
+  devices: Set<Int> = Set(),  // those that the current top has shown
 }
 
-// Finds the regular files below `top`. It follows no symbolic link, and reports and leaves out what
-// it can't examine.
-pub fn scan(top: io.Folder) -> Tree {
+// Finds the regular files below `tops`. It follows no symbolic link, and reports and leaves out
+// what it can't examine.
+pub fn scan(tops: Tops) -> Tree {
   var inventory = Inventory {}
-  _ = inventory.add("", file_details.metadata_of(top))
-  file_trees.walk_in(top, entry => {
-    name = system.decode_file_name(entry.relative_path)
+  for top in tops.all { inventory.add_top(top) }
+  Tree { files: inventory.files.values(), disks: inventory.disks }
+}
+
+fn Inventory.add_top(edit self, top: Top) {
+  @devices.clear()
+  _ = @add(top.path(), file_details.metadata_of(top.folder))
+  file_trees.walk_in(top.folder, entry => {
+    name = top.prefix + system.decode_file_name(entry.relative_path)
     if entry.event is :failed(cause) { Report.problem(name, :failed(cause)) }
     if entry.event is not :found(_) { return :skip }
 
@@ -31,10 +39,8 @@ pub fn scan(top: io.Folder) -> Tree {
       return :skip
     }
 
-    if found is some(seen) { inventory.add(name, seen) } else { :skip }
+    if found is some(seen) { @add(name, seen) } else { :skip }
   })
-
-  Tree { files: inventory.files.values(), disks: inventory.disks.values() }
 }
 
 fn Inventory.add(edit self, name: Str, seen: Metadata) -> file_trees.WalkAction {
@@ -43,7 +49,7 @@ fn Inventory.add(edit self, name: Str, seen: Metadata) -> file_trees.WalkAction 
   // A bind mount can show one folder twice. Counting its names twice would hide outside links.
   if seen.kind == :folder and not @folders.has(id) {
     @folders.add(id)
-    if not @disks.has(seen.device) { @disks[seen.device] = name }
+    if @devices.add(seen.device) { @disks.push(name) }
     return :enter
   }
 

@@ -6,7 +6,7 @@ import ./trees { link, put }
 with Fs, Disk, FileInfo, FileControl = FakeDisk.new(), Report = Printer.new()
 
 fn names_found() -> List<List<Text>> {
-  scan(io.Folder.open_to_read("t")).files.map(file => file.names)
+  scan(trees.open_to_read(["t"])).files.map(file => file.names)
 }
 
 test "the names of one stored file are gathered" {
@@ -44,7 +44,7 @@ test "a folder that is mounted twice is entered once" {
 test "each disk in the tree is found" {
   put("t/mounted/sub/a", "x")
   Fs.mount("t/mounted")
-  expect scan(io.Folder.open_to_read("t")).disks == ["", "mounted"]
+  expect scan(trees.open_to_read(["t"])).disks == ["", "mounted"]
 }
 
 test "files on two disks aren't taken for one because they have the same inode number" {
@@ -54,4 +54,13 @@ test "files on two disks aren't taken for one because they have the same inode n
   _ = inventory.add("a", seen)
   _ = inventory.add("mounted/b", Metadata { ..seen, device: seen.device + 1 })
   expect inventory.files.values().map(file => file.names) == [["a"], ["mounted/b"]]
+}
+
+test "several folders make one tree, in the order given" {
+  put("t/a/x", "x")
+  put("t/b/y", "x")
+  link("t/a/x", "t/b/z")
+  tree = scan(trees.open_to_read(["t/b/", "t/a"]))
+  expect tree.files.map(file => file.names) == [["t/b/y"], ["t/b/z", "t/a/x"]]
+  expect tree.disks == ["t/b", "t/a"]
 }

@@ -5,8 +5,17 @@ import system
 import tasks
 import unix { FileControl, Metadata }
 import ./stored { is_unchanged }
+import ./tops { Tops }
 
 fn path_of(name: Str) -> Path { system.any_path(name) }
+
+pub fn open_to_read(names: [Text]) -> Tops {
+  Tops.of(names.map(name => (copy name, io.Folder.open_to_read(path_of(name)))))
+}
+
+pub fn open_to_edit(names: [Text]) -> Tops {
+  Tops.of(names.map(name => (copy name, io.Folder.open_to_edit(path_of(name)))))
+}
 
 fn make_parent(name: Str) {
   if name.cut_last('/') is (folder, some(_)) { io.make_folders(path_of(folder)) }
