@@ -1,6 +1,7 @@
-// samefile [--dry-run] FOLDER
+// samefile [options] FOLDER...
 //
-// Joins the identical files below a folder as hard links, and reports the space that this frees.
+// Joins the identical files below some folders as hard links, and reports the space that this
+// frees.
 import cli
 import io
 import sockets
@@ -49,11 +50,13 @@ claim never uses FileControl.remove_in except [relink.relink, relink.remove_if_e
 
 // Joins identical files as hard links, and reports the space that is freed.
 data Options {
-  folder: cli.File,
+  folders: Folders,
   is_dry_run: Bool,  // report what would be joined, and change nothing
 }
 
-Options is cli.Cli { folder as "FOLDER", is_dry_run as "-n --dry-run" }
+type Folders = List<cli.File> where it.size > 0
+
+Options is cli.Cli { folders as "FOLDER", is_dry_run as "-n --dry-run" }
 
 // How long a run has to finish its current name and its report, after a signal.
 const grace = 30s
@@ -81,8 +84,24 @@ fn join_tree(tops: Tops, take tree: scan.Tree, is_dry_run: Bool) {
 
 // Keeps a second run out of the same folder. It's a courtesy: each step checks what it acts on, so
 // runs that overlap do no harm, and a file system without locks can go without.
-fn lock(top: io.Folder) -> io.Lock? {
-  top.lock(wait: 0s) catch io.Error { reason: :unsupported, .. } { none }
+fn lock(top: io.Folder, shared: Bool) -> io.Lock? {
+  top.lock(wait: 0s, shared) catch io.Error { reason: :unsupported, .. } { none }
+}
+
+// Fails if another run holds one of the folders. A dry run holds none, but on several folders it's
+// refused as a real one is. Only a lock can tell, so it takes a shared one and lets go at once.
+fn hold(tops: Tops, is_dry_run: Bool) -> List<io.Lock> {
+  claim if succeeds and is_dry_run { result.is_empty() }
+
+  if not is_dry_run {
+    return tops.all.filter_map(top => lock(top.folder, shared: false))
+  }
+
+  if tops.all.size > 1 {
+    for top in tops.all { _lock = lock(top.folder, shared: true) }
+  }
+
+  []
 }
 
 fn run(options: Options) -> u8 {
@@ -91,13 +110,14 @@ fn run(options: Options) -> u8 {
       and FileControl.swap_in never called
       and FileControl.remove_in never called
       and io.Folder.rename never called
-      and io.Folder.lock never called
   }
 
-  path = options.folder.path()
-  top = if options.is_dry_run { io.Folder.open_to_read(path) } else { io.Folder.open_to_edit(path) }
-  _lock = if options.is_dry_run { none } else { lock(top) }
-  tops = Tops.of([(options.folder.text(), top)])
+  claim before io.Folder.lock(_, _, shared) {
+    if options.is_dry_run { shared and options.folders.size > 1 }
+  }
+
+  tops = Tops.open(options.folders, options.is_dry_run)
+  _locks = hold(tops, options.is_dry_run)
   var printer = Printer.new(options.is_dry_run)
   tree = with Report = edit printer { scan.scan(tops) }
   examined = tree.files.size

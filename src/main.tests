@@ -497,3 +497,188 @@ test "a signal leaves no spare name, and a report of what was done" with scenari
     }
   })
 }
+
+fn put_same(names: [Text]) {
+  on_disk(() => for name in names { put(name, "same\n") })
+}
+
+fn are_joined(first: Str, second: Str) -> Bool {
+  on_disk(() => stat(first).is_same_file(stat(second)))
+}
+
+// Expects this report from a dry run, and then from a real one.
+fn expect_report(arguments: Str, stdout: Str) {
+  forecast = stdout.replace(", freed", ", would free")
+  expect run_command("-n {arguments}") == CommandResult { stdout: forecast }
+  expect run_command(arguments) == CommandResult { stdout }
+}
+
+fn expect_refusal(arguments: Str, reason: Str) {
+  statuses = on_disk(statuses_in_tree)
+  for option in ["", "-n"] {
+    result = run_command("{option} {arguments}")
+    expect result.exit_code == 2 and result.stdout == "" and result.stderr.contains(reason)
+  }
+
+  expect on_disk(statuses_in_tree) == statuses
+}
+
+fn statuses_in_tree() -> List<(Text, Int, Int, system.FileTime)> {
+  io.walk("t", _ => true).map(entry => {
+    seen = stat("t/{entry.name}")
+    (entry.name, seen.inode, seen.links, seen.changed)
+  })
+}
+
+test "several folders make one tree, and each path starts with its folder" with scenarios {
+  with_tool(() => {
+    put_same(["t/a/x", "t/b/x", "t/c/x", "t/d/x"])
+    expect_report(
+      "t/a t/b/",
+      """
+        group 1: size 5 bytes, freed 512 bytes
+          keep  t/a/x
+          link  t/b/x
+        total: 2 files examined, 1 group, 1 new link, freed 512 bytes
+
+        """,
+    )
+
+    expect are_joined("t/a/x", "t/b/x") and not are_joined("t/a/x", "t/c/x")
+  })
+}
+
+test "a link in any of the folders is inside the tree, and its copy is freed once" with scenarios {
+  with_tool(() => {
+    put_same(["t/a/x", "t/c/x"])
+    on_disk(() => {
+      link("t/a/x", "t/b/x")
+      link("t/c/x", "t/d/x")
+    })
+
+    expect_report(
+      "t/a t/b t/c",
+      """
+        group 1: size 5 bytes, freed 512 bytes
+          keep  t/c/x
+          link  t/a/x
+          link  t/b/x
+        total: 2 files examined, 1 group, 2 new links, freed 512 bytes
+
+        """,
+    )
+  })
+}
+
+test "the order of the folders settles a tie, and one's name may start with another's"
+    with scenarios {
+  with_tool(() => {
+    put_same(["t/a/x", "t/a-b/x", "t/ab/x"])
+    on_disk(
+      () => for name in ["a", "a-b", "ab"] { trees.set_modified("t/{name}/x", Moment.epoch()) }
+    )
+    expect_report(
+      "t/a/../ab// t/a t/a-b",
+      """
+        group 1: size 5 bytes, freed 1,024 bytes (1.0 KiB)
+          keep  t/a/../ab/x
+          link  t/a-b/x
+          link  t/a/x
+        total: 3 files examined, 1 group, 2 new links, freed 1,024 bytes (1.0 KiB)
+
+        """,
+    )
+  })
+}
+
+test "a problem is named with its folder" with scenarios {
+  with_tool(() => {
+    on_disk(() => for name in ["t/a/x", "t/b/x"] { put(name, "x", mode: 0) })
+    expect run_command("t/b t/a").stderr
+      == "samefile: t/b/x: access is denied\nsamefile: t/a/x: access is denied\n"
+  })
+}
+
+test "folders that overlap are refused, however they're spelled" with scenarios {
+  with_tool(() => {
+    put_same(["t/a/deep/x", "t/a/x", "t/a-b/x", "t/b/x"])
+    on_disk(() => file_details.make_symlink("t/a/deep", "shortcut"))
+    other = each("t/a", "t/a/", "./t//a/.", "/here/t/a", "t/b/../a/deep", "shortcut", "t", ".", "/")
+    expect_refusal("t/a {other}", "overlap")
+    expect_refusal("{other} t/a-b t/a", "overlap")
+  })
+}
+
+test "a run is refused if any folder can't be opened" with scenarios {
+  with_tool(() => {
+    put_same(["t/a/x", "t/a/y", "t/file"])
+    expect_refusal("t/a t/missing", "t/missing")
+    expect_refusal("t/a t/file", "t/file")
+  })
+}
+
+test "a run is refused if another holds any folder, but a dry run on just that one isn't"
+    with scenarios {
+  with_tool(() => {
+    put_same(["t/a/x", "t/a/y", "t/b/x", "t/c/x"])
+    (_, was_tried) = sim.pause_at_file_operation(
+      15,
+      1m,
+      () => run_command("t/b t/c"),
+      _ => {
+        expect_refusal("t/a t/c", "busy")
+        expect run_command("-n t/c").exit_code == 0
+        true
+      },
+    )
+
+    expect was_tried == true
+  })
+}
+
+test "a dry run on several folders doesn't hold them" with scenarios {
+  with_tool(() => {
+    put_same(["t/a/x", "t/b/x"])
+    (_, code) = sim.pause_at_file_operation(
+      15,
+      1m,
+      () => run_command("-n t/a t/b"),
+      _ => run_command("t/b").exit_code,
+    )
+    expect code == 0
+  })
+}
+
+test "two runs that share a folder act as if one ran after the other" with scenarios {
+  with_tool(() => {
+    put_same(["t/a/x", "t/b/x", "t/c/x"])
+    check_concurrent("t/a t/b", "t/c t/b", busy: ["busy"])
+  })
+}
+
+test "what a run reported survives a power failure, in every folder" with scenarios {
+  with_tool(() => {
+    put_same(["t/a/x", "t/b/x", "t/c/sub/x"])
+    expect run_command("t/a t/b t/c").exit_code == 0
+    seed = each(0..10)
+    main_host().edit_disk(disk => disk.restart(seed))
+    expect are_joined("t/a/x", "t/b/x") and are_joined("t/a/x", "t/c/sub/x")
+    expect files_in_tree() == ["a/x", "b/x", "c/sub/x"]
+  })
+}
+
+test "no fault loses a name in any of several folders, and a rerun finishes" with scenarios {
+  with_tool(() => {
+    names: List<Text> = ["t/a/x", "t/b/x", "t/c/x"]
+    put_same(names[..2])
+    on_disk(() => {
+      link("t/b/x", "t/c/x")
+      io.sync_tree("t")
+    })
+
+    simulate(() => { _ = run_command("t/a t/b t/c") })
+    expect on_disk(() => names.all(name => read(name) == "same\n".bytes))
+    expect run_command("t/a t/b t/c").exit_code == 0
+    expect names.all(name => are_joined(name, "t/a/x")) and files_in_tree().size == 3
+  })
+}

@@ -5,7 +5,7 @@ import system
 import unix { Metadata }
 import ./report { Report }
 import ./stored { StoredFile }
-import ./tops { Top, Tops }
+import ./tops { Overlap, Top, Tops }
 
 // `files` are in the order of their first names. `disks` has the first folder found on each disk
 // below each top.
@@ -14,16 +14,35 @@ pub data Tree { files: List<StoredFile>, disks: List<Text> }
 type Inventory {
   files: Map<(Int, Int), StoredFile> = Map(),  // by device and inode
   folders: Set<(Int, Int)> = Set(),
+  top_paths: Map<(Int, Int), Text> = Map(),
   disks: List<Text> = [],
   devices: Set<Int> = Set(),  // those that the current top has shown
 }
 
 // Finds the regular files below `tops`. It follows no symbolic link, and reports and leaves out
-// what it can't examine.
+// what it can't examine. Fails if it comes to one top from another.
 pub fn scan(tops: Tops) -> Tree {
   var inventory = Inventory {}
+  for top in tops.all {
+    inventory.note_top(top.path(), file_details.metadata_of(top.folder))
+  }
+
   for top in tops.all { inventory.add_top(top) }
   Tree { files: inventory.files.values(), disks: inventory.disks }
+}
+
+fn id_of(seen: Metadata) -> (Int, Int) { (seen.device, seen.inode) }
+
+fn Inventory.note_top(edit self, path: Str, seen: Metadata) {
+  @refuse_other_top(path, seen)
+  @top_paths[id_of(seen)] = path
+}
+
+// A bind mount can show a top somewhere that its real path says nothing of.
+fn Inventory.refuse_other_top(self, current: Str, seen: Metadata) {
+  if @top_paths.get(id_of(seen)) is some(inner) and inner != current {
+    fail Overlap { outer: current, inner }
+  }
 }
 
 fn Inventory.add_top(edit self, top: Top) {
@@ -39,12 +58,14 @@ fn Inventory.add_top(edit self, top: Top) {
       return :skip
     }
 
-    if found is some(seen) { @add(name, seen) } else { :skip }
+    seen = found else return :skip
+    @refuse_other_top(top.path(), seen)
+    @add(name, seen)
   })
 }
 
 fn Inventory.add(edit self, name: Str, seen: Metadata) -> file_trees.WalkAction {
-  id = (seen.device, seen.inode)
+  id = id_of(seen)
 
   // A bind mount can show one folder twice. Counting its names twice would hide outside links.
   if seen.kind == :folder and not @folders.has(id) {

@@ -64,3 +64,10 @@ test "several folders make one tree, in the order given" {
   expect tree.files.map(file => file.names) == [["t/b/y"], ["t/b/z", "t/a/x"]]
   expect tree.disks == ["t/b", "t/a"]
 }
+
+test "a top that a mount shows a second time is an overlap" {
+  put("t/sub/a", "x")
+  inner = each("t", "t/./sub")
+  expect scan(trees.open_to_read(["./t", inner])) fails Overlap { .. }
+  expect scan(trees.open_to_read([inner, "./t"])) fails Overlap { .. }
+}

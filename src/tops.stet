@@ -2,6 +2,7 @@
 //
 // The rest of the program knows a name by its path in the report. With one folder, that's its path
 // below the folder. With several, it starts with the folder's prefix.
+import cli
 import io
 
 pub data Top { folder: io.Folder, prefix: Text }
@@ -10,6 +11,38 @@ pub data Top { folder: io.Folder, prefix: Text }
 pub fn Top.path(self) -> Str { @prefix.trim_suffix("/") }
 
 pub type Tops { pub readonly all: List<Top>, by_prefix: Map<Text, Size> }
+
+// Two of the folders are the same, or one lies inside the other.
+pub data Overlap { outer: Text, inner: Text }
+
+pub Overlap is Shown {
+  fn text(self) -> LogLine { "the folders {@outer} and {@inner} overlap" }
+}
+
+// Opens the folders that the user named. Fails if one can't be opened, or if two overlap.
+pub fn Tops.open(names: [cli.File], is_dry_run: Bool) -> Tops {
+  var named = List<(Text, io.Folder)>()
+  for name in names {
+    path = name.path()
+    folder = if is_dry_run { io.Folder.open_to_read(path) } else { io.Folder.open_to_edit(path) }
+    named.push((name.text(), folder))
+  }
+
+  if names.size > 1 { refuse_overlap(names) }
+  Tops.of(named)
+}
+
+// Real paths see through symbolic links and `..`. The scan finds an overlap that a mount makes.
+fn refuse_overlap(names: [cli.File]) {
+  // With a slash at the end, a folder's contents sort right after it, and ahead of any neighbor.
+  sorted =
+    names.map(name => ("{io.real_path(name.path()).trim_suffix("/")}/", copy name.text())).sorted()
+
+  for index in 1..sorted.size {
+    ((outer_path, outer), (inner_path, inner)) = (sorted[index - 1], sorted[index])
+    if inner_path.starts_with(outer_path) { fail Overlap { outer, inner } }
+  }
+}
 
 // Each of `named` is a folder's name as it was typed, and that folder.
 pub fn Tops.of(take named: List<(Text, io.Folder)>) -> Tops {

@@ -42,6 +42,10 @@ pub fn set_attribute(name: Str, attribute: Str, value: [u8]) {
   expect FileControl.set_attribute(file.handle, attribute, value) is :done
 }
 
+pub fn set_modified(name: Str, time: Moment) {
+  file_details.set_times(path_of(name), system.FileTime.of(time), system.FileTime.of(time))
+}
+
 // A disk's clock moves in ticks, and two changes in the same tick get the same time.
 pub fn wait_for_next_tick() { _ = tasks.sleep(1s) }
 
