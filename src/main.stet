@@ -13,7 +13,9 @@ import ./leftovers
 import ./relink
 import ./report { Printer, Report }
 import ./scan
+import ./scope { ByteCount, DayCount, Scope }
 import ./spares { StuckFolders }
+import ./syncing
 import ./tops { Tops }
 
 // No real name is ever missing: only spare names are made, removed or renamed away, and a swap
@@ -32,6 +34,7 @@ claim never uses files except [
   io.Folder.open_to_edit,
   io.Folder.lock,
   io.File.sync,
+  io.Folder.sync_all,
   io.Folder.sync_tree,
   FileControl.check_write_access_in,
   FileControl.link_in,
@@ -51,18 +54,26 @@ claim never uses FileControl.remove_in except [relink.relink, relink.remove_if_e
 // Joins identical files as hard links, and reports the space that is freed.
 data Options {
   folders: Folders,
-  is_dry_run: Bool,  // report what would be joined, and change nothing
+  is_dry_run: Bool,            // report what would be joined, and change nothing
+  min_size: List<ByteCount>,   // leave out files under SIZE bytes, which may end in K, M or G
+  older_than: List<DayCount>,  // leave out files modified in the last DAYS days
 }
 
 type Folders = List<cli.File> where it.size > 0
 
-Options is cli.Cli { folders as "FOLDER", is_dry_run as "-n --dry-run" }
+Options is cli.Cli {
+  folders as "FOLDER",
+  is_dry_run as "-n --dry-run",
+  min_size as "--min-size SIZE",
+  older_than as "--older-than DAYS"
+}
 
 // How long a run has to finish its current name and its report, after a signal.
 const grace = 30s
 
 fn join_tree(tops: Tops, take tree: scan.Tree, is_dry_run: Bool) {
   var stuck = StuckFolders.new()
+  to_sync = syncing.Plan.of(tops, tree)
   extra_spares = leftovers.take_extra(edit tree.files)
   if not is_dry_run { leftovers.remove(tops, extra_spares, edit stuck) }
 
@@ -74,12 +85,7 @@ fn join_tree(tops: Tops, take tree: scan.Tree, is_dry_run: Bool) {
 
   if is_dry_run or tasks.is_canceled() { return }
   leftovers.remove(tops, other_spares, edit stuck)
-
-  // Until this, a power failure could bring back the copies that were reported as freed.
-  for path in tree.disks {
-    (top, below) = tops.locate(path)
-    top.folder.sync_tree(below) catch e { Report.problem(path, :failed(e.reason)) }
-  }
+  to_sync.sync(tops)
 }
 
 // Keeps a second run out of the same folder. It's a courtesy: each step checks what it acts on, so
@@ -116,17 +122,25 @@ fn run(options: Options) -> u8 {
     if options.is_dry_run { shared and options.folders.size > 1 }
   }
 
+  // Only the last value counts. The options are lists so that a malformed earlier one is refused.
+  scope = Scope {
+    min_size: options.min_size.last(),
+    older_than: options.older_than.last(),
+    began: Clock.now(),
+  }
+
   tops = Tops.open(options.folders, options.is_dry_run)
   _locks = hold(tops, options.is_dry_run)
   var printer = Printer.new(options.is_dry_run)
-  tree = with Report = edit printer { scan.scan(tops) }
-  examined = tree.files.size
+  tree = with Report = edit printer { scan.scan(tops, scope) }
+  (examined, left_out) = (tree.files.size, tree.left_out)
 
   // A signal stops the work between two names, so it leaves no spare name and a true report.
   (_, received) = sockets.until_signal([:int, :term, :hup], grace, () => {
     with Report = edit printer { join_tree(tops, tree, options.is_dry_run) }
   })
 
+  if scope.has_options() { report.print_left_out(left_out) }
   printer.print_totals(examined, was_stopped: received is not none)
   if received is some(signal) { Signals.exit_with_signal(signal) }
   if printer.problems == 0 { 0 } else { 1 }

@@ -659,11 +659,12 @@ test "two runs that share a folder act as if one ran after the other" with scena
 test "what a run reported survives a power failure, in every folder" with scenarios {
   with_tool(() => {
     put_same(["t/a/x", "t/b/x", "t/c/sub/x"])
-    expect run_command("t/a t/b t/c").exit_code == 0
+    on_disk(() => put("t/a/small", "x"))
+    expect run_command("{each("", "--min-size 2")} t/a t/b t/c").exit_code == 0
     seed = each(0..10)
     main_host().edit_disk(disk => disk.restart(seed))
     expect are_joined("t/a/x", "t/b/x") and are_joined("t/a/x", "t/c/sub/x")
-    expect files_in_tree() == ["a/x", "b/x", "c/sub/x"]
+    expect files_in_tree() == ["a/small", "a/x", "b/x", "c/sub/x"]
   })
 }
 
@@ -680,5 +681,114 @@ test "no fault loses a name in any of several folders, and a rerun finishes" wit
     expect on_disk(() => names.all(name => read(name) == "same\n".bytes))
     expect run_command("t/a t/b t/c").exit_code == 0
     expect names.all(name => are_joined(name, "t/a/x")) and files_in_tree().size == 3
+  })
+}
+
+const nothing_examined = "total: 0 files examined, 0 groups, 0 new links, freed 0 bytes\n"
+
+test "--min-size leaves out shorter files" with scenarios {
+  with_tool(() => {
+    on_disk(
+      () => for (name, size) in [("a", 1023), ("b", 1023), ("c", 1024), ("d", 1024), ("e", 0)] {
+        put("t/{name}", "x".repeat(size))
+      }
+    )
+
+    expect_report(
+      "--min-size 1K t",
+      """
+        group 1: size 1,024 bytes (1.0 KiB), freed 1,024 bytes (1.0 KiB)
+          keep  c
+          link  d
+        left out: 0 excluded, 3 too small, 0 too new, 0 linked elsewhere
+        total: 2 files examined, 1 group, 1 new link, freed 1,024 bytes (1.0 KiB)
+
+        """,
+    )
+  })
+}
+
+test "with a size of 0, empty files are examined and still not joined" with scenarios {
+  with_tool(() => {
+    on_disk(() => for name in ["t/a", "t/b"] { put(name, "") })
+    expect_report(
+      "--min-size 0 t",
+      """
+        left out: 0 excluded, 0 too small, 0 too new, 0 linked elsewhere
+        total: 2 files examined, 0 groups, 0 new links, freed 0 bytes
+
+        """,
+    )
+  })
+}
+
+test "--older-than leaves out newer files, and even 0 leaves out future ones" with scenarios {
+  with_tool(() => {
+    put_same(["t/a", "t/b", "t/recent", "t/future"])
+    on_disk(
+      () => for (name, age) in [("a", 49h), ("b", 48h), ("recent", 48h - 1m), ("future", -1m)] {
+        trees.set_modified("t/{name}", Clock.now() - age)
+      }
+    )
+
+    expect_report(
+      "--older-than 2 t",
+      """
+        group 1: size 5 bytes, freed 512 bytes
+          keep  a
+          link  b
+        left out: 0 excluded, 0 too small, 2 too new, 0 linked elsewhere
+        total: 2 files examined, 1 group, 1 new link, freed 512 bytes
+
+        """,
+    )
+
+    expect run_command("--older-than 0 t").stdout.contains(" 1 too new,")
+    expect are_joined("t/a", "t/recent") and not are_joined("t/a", "t/future")
+  })
+}
+
+test "a malformed or overflowing value is refused" with scenarios {
+  with_tool(() => {
+    put_same(["t/a", "t/b"])
+    option = each("--min-size", "--older-than")
+    value = each("''", "-1", "1.5", "1k", "9000000000G", "9223372036854775808")
+    expect_refusal("{option} {value} t", option)
+    expect_refusal("{option} {value} {option} 0 t", option)
+  })
+}
+
+test "a file that's left out isn't read, keeps its spare names, and is no problem" with scenarios {
+  with_tool(() => {
+    on_disk(() => {
+      for name in ["a", "b", ".samefile-0000000000000001.spare"] { put("t/{name}", "x") }
+      link("t/a", "t/.samefile-0000000000000002.spare")
+    })
+
+    statuses = on_disk(statuses_in_tree)
+    (option, counts) =
+      each(("--min-size 2", "3 too small, 0 too new"), ("--older-than 1", "0 too small, 3 too new"))
+    expect_report(
+      "{option} t",
+      "left out: 0 excluded, {counts}, 0 linked elsewhere\n{nothing_examined}",
+    )
+    expect on_disk(statuses_in_tree) == statuses
+  })
+}
+
+test "a run that leaves files out is as durable, on every disk and in many folders" with scenarios {
+  with_tool(() => {
+    on_disk(() => io.make_folders("t/other"))
+    main_host().edit_disk(disk => disk.mount("t/other"))
+    folders = each(2, 40)
+    for top in ["t", "t/other"] {
+      put_same(List.filled_by(folders, index => "{top}/{index}/x"))
+    }
+
+    on_disk(() => put("t/small", "x"))
+    expect run_command("--min-size 2 t").exit_code == 0
+    seed = each(0..3)
+    main_host().edit_disk(disk => disk.restart(seed))
+    expect on_disk(() => (stat("t/0/x").links, stat("t/other/0/x").links)) == (folders, folders)
   })
 }

@@ -1,6 +1,7 @@
 // What a run tells its user.
 import printf
 import system { FsError }
+import ./scope { LeftOut }
 
 // Why a name was left as it was.
 pub type Reason =
@@ -67,6 +68,17 @@ pub Printer is Report {
     @problems += 1
     Log.line("samefile: {system.unquoted_line("{printable(name)}: {explain(reason)}")}")
   }
+}
+
+pub fn print_left_out(counts: LeftOut) {
+  parts: List<Text> = [
+    "{counts.excluded.with_commas()} excluded",
+    "{counts.too_small.with_commas()} too small",
+    "{counts.too_new.with_commas()} too new",
+    "{counts.linked_elsewhere.with_commas()} linked elsewhere",
+  ]
+
+  Console.print("left out: {parts.join(", ")}")
 }
 
 pub fn Printer.print_totals(self, files: Size, was_stopped: Bool) {

@@ -4,12 +4,13 @@ import file_trees
 import system
 import unix { Metadata }
 import ./report { Report }
+import ./scope { LeftOut, Scope }
 import ./stored { StoredFile }
 import ./tops { Overlap, Top, Tops }
 
 // `files` are in the order of their first names. `disks` has the first folder found on each disk
 // below each top.
-pub data Tree { files: List<StoredFile>, disks: List<Text> }
+pub data Tree { files: List<StoredFile>, disks: List<Text>, left_out: LeftOut }
 
 type Inventory {
   files: Map<(Int, Int), StoredFile> = Map(),  // by device and inode
@@ -19,16 +20,18 @@ type Inventory {
   devices: Set<Int> = Set(),  // those that the current top has shown
 }
 
-// Finds the regular files below `tops`. It follows no symbolic link, and reports and leaves out
-// what it can't examine. Fails if it comes to one top from another.
-pub fn scan(tops: Tops) -> Tree {
+// Finds the regular files below `tops` that `scope` covers. It follows no symbolic link, and
+// reports and leaves out what it can't examine. Fails if it comes to one top from another.
+pub fn scan(tops: Tops, scope: Scope = Scope {}) -> Tree {
   var inventory = Inventory {}
   for top in tops.all {
     inventory.note_top(top.path(), file_details.metadata_of(top.folder))
   }
 
   for top in tops.all { inventory.add_top(top) }
-  Tree { files: inventory.files.values(), disks: inventory.disks }
+  var files = inventory.files.values()
+  left_out = scope.leave_out(edit files)
+  Tree { files, disks: inventory.disks, left_out }
 }
 
 fn id_of(seen: Metadata) -> (Int, Int) { (seen.device, seen.inode) }

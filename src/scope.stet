@@ -1,0 +1,81 @@
+// Decides which of the files that a scan found a run covers.
+import system { FileTime }
+import ./stored { StoredFile }
+
+const seconds_per_day = 86_400
+
+// The value of --min-size.
+pub data ByteCount { bytes: Int }
+
+pub ByteCount is Shown, FromText {
+  misfit = "has to be a whole number with an optional K, M or G, under 2^63 bytes"
+
+  fn text(self) -> Text { "{@bytes}" }
+
+  fn read(text: Str) -> ByteCount? {
+    (digits, unit) = match text.bytes.last() {
+      some('K') => (text[..text.size - 1], 1 << 10)
+      some('M') => (text[..text.size - 1], 1 << 20)
+      some('G') => (text[..text.size - 1], 1 << 30)
+      else => (text, 1)
+    }
+
+    ByteCount { bytes: try (try digits.parse_digits(10)).checked_mul(unit) }
+  }
+}
+
+// The value of --older-than.
+pub data DayCount { days: Int } where 0 <= days <= Int.max_value() / seconds_per_day
+
+pub DayCount is Shown, FromText {
+  misfit = "has to be a whole number of days, under 2^63 seconds"
+
+  fn text(self) -> Text { "{@days}" }
+
+  fn read(text: Str) -> DayCount? {
+    days = try text.parse_digits(10)
+    if days <= Int.max_value() / seconds_per_day { DayCount { days } } else { none }
+  }
+}
+
+// `began` is when the run did.
+pub data Scope {
+  min_size: ByteCount? = none,
+  older_than: DayCount? = none,
+  began: Moment = Moment.epoch(),
+}
+
+pub fn Scope.has_options(self) -> Bool { @min_size is not none or @older_than is not none }
+
+pub data LeftOut {
+  excluded: Int = 0,
+  too_small: Int = 0,
+  too_new: Int = 0,
+  linked_elsewhere: Int = 0,
+}
+
+type Omission = too_small | too_new
+
+// The first reason to leave `file` out, or none if the run covers it.
+fn Scope.omission(self, file: StoredFile) -> Omission? {
+  if @min_size is some(least) and file.seen.size < least.bytes { return :too_small }
+  if @older_than is some(age) and not is_as_old(file.seen.modified, age, @began) { return :too_new }
+  none
+}
+
+// A disk can store times far beyond a Moment's range, and finer than its microseconds.
+fn is_as_old(time: FileTime, age: DayCount, now: Moment) -> Bool {
+  seconds = i128(time.seconds) + age.days * seconds_per_day
+  seconds * 1_000_000_000 + time.subsecond_nanos <= i128(now.micros()) * 1000
+}
+
+// Removes the files that the run doesn't cover, and counts them.
+pub fn Scope.leave_out(self, edit files: List<StoredFile>) -> LeftOut {
+  left_out = LeftOut {
+    too_small: files.count(file => @omission(file) == :too_small),
+    too_new: files.count(file => @omission(file) == :too_new),
+  }
+
+  files.retain(file => @omission(file) is none)
+  left_out
+}
