@@ -10,6 +10,7 @@ import unix { FileControl }
 import ./candidates
 import ./groups
 import ./leftovers
+import ./patterns { Pattern }
 import ./relink
 import ./report { Printer, Report }
 import ./scan
@@ -55,6 +56,7 @@ claim never uses FileControl.remove_in except [relink.relink, relink.remove_if_e
 data Options {
   folders: Folders,
   is_dry_run: Bool,            // report what would be joined, and change nothing
+  exclude: List<Pattern>,      // leave out each name that matches, or with a slash each path
   min_size: List<ByteCount>,   // leave out files under SIZE bytes, which may end in K, M or G
   older_than: List<DayCount>,  // leave out files modified in the last DAYS days
 }
@@ -64,6 +66,7 @@ type Folders = List<cli.File> where it.size > 0
 Options is cli.Cli {
   folders as "FOLDER",
   is_dry_run as "-n --dry-run",
+  exclude as "--exclude PATTERN",
   min_size as "--min-size SIZE",
   older_than as "--older-than DAYS"
 }
@@ -122,8 +125,9 @@ fn run(options: Options) -> u8 {
     if options.is_dry_run { shared and options.folders.size > 1 }
   }
 
-  // Only the last value counts. The options are lists so that a malformed earlier one is refused.
+  // The last size and age count. They're lists so that a malformed earlier one is refused too.
   scope = Scope {
+    patterns: options.exclude,
     min_size: options.min_size.last(),
     older_than: options.older_than.last(),
     began: Clock.now(),

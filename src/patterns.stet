@@ -1,5 +1,6 @@
 // The patterns of --exclude.
 import glob
+import system
 
 // `parts` has a wildcard for each name in a path, or just one if the pattern has no slash.
 pub type Pattern { pub readonly text: Text, parts: List<Text> }
@@ -17,7 +18,7 @@ pub Pattern is Shown, FromText {
   }
 }
 
-pub fn Pattern.has_slash(self) -> Bool { @text.has('/') }
+fn Pattern.has_slash(self) -> Bool { @text.has('/') }
 
 // `path` is from the top folder that it's in.
 pub fn Pattern.matches(self, path: Str) -> Bool {
@@ -31,4 +32,44 @@ pub fn Pattern.matches(self, path: Str) -> Bool {
   }
 
   true
+}
+
+// A pattern with a slash matched nothing. It may be a typo, which would expose what it was meant
+// for.
+pub data Unmatched { pattern: Text }
+
+pub Unmatched is Shown {
+  fn text(self) -> LogLine {
+    "--exclude {system.unquoted_line(@pattern)} matches nothing that the scan met"
+  }
+}
+
+// What some patterns have matched so far in a scan.
+pub type Exclusions {
+  patterns: List<(Pattern, Bool)> = [],  // each with whether it has matched
+  pub readonly count: Int = 0,
+}
+
+pub fn Exclusions.new(patterns: [Pattern]) -> Exclusions {
+  Exclusions { patterns: patterns.map(pattern => (copy pattern, false)) }
+}
+
+// Returns whether `path` is excluded, and if so counts it.
+pub fn Exclusions.meet(edit self, path: Str) -> Bool {
+  var is_excluded = false
+  for edit entry in @patterns {
+    if entry.0.matches(path) {
+      entry.1 = true
+      is_excluded = true
+    }
+  }
+
+  if is_excluded { @count += 1 }
+  is_excluded
+}
+
+pub fn Exclusions.refuse_unmatched(self) {
+  for (pattern, has_matched) in @patterns {
+    if pattern.has_slash() and not has_matched { fail Unmatched { pattern: pattern.text } }
+  }
 }

@@ -3,6 +3,7 @@ import file_details
 import file_trees
 import system
 import unix { Metadata }
+import ./patterns { Exclusions }
 import ./report { Report }
 import ./scope { LeftOut, Scope }
 import ./stored { StoredFile }
@@ -13,6 +14,7 @@ import ./tops { Overlap, Top, Tops }
 pub data Tree { files: List<StoredFile>, disks: List<Text>, left_out: LeftOut }
 
 type Inventory {
+  exclusions: Exclusions = Exclusions.new([]),
   files: Map<(Int, Int), StoredFile> = Map(),  // by device and inode
   folders: Set<(Int, Int)> = Set(),
   top_paths: Map<(Int, Int), Text> = Map(),
@@ -21,16 +23,18 @@ type Inventory {
 }
 
 // Finds the regular files below `tops` that `scope` covers. It follows no symbolic link, and
-// reports and leaves out what it can't examine. Fails if it comes to one top from another.
+// reports and leaves out what it can't examine. Fails if it comes to one top from another, or if a
+// pattern with a slash matches nothing.
 pub fn scan(tops: Tops, scope: Scope = Scope {}) -> Tree {
-  var inventory = Inventory {}
+  var inventory = Inventory { exclusions: Exclusions.new(scope.patterns) }
   for top in tops.all {
     inventory.note_top(top.path(), file_details.metadata_of(top.folder))
   }
 
   for top in tops.all { inventory.add_top(top) }
+  inventory.exclusions.refuse_unmatched()
   var files = inventory.files.values()
-  left_out = scope.leave_out(edit files)
+  left_out = scope.leave_out(edit files, inventory.exclusions.count)
   Tree { files, disks: inventory.disks, left_out }
 }
 
@@ -52,7 +56,12 @@ fn Inventory.add_top(edit self, top: Top) {
   @devices.clear()
   _ = @add(top.path(), file_details.metadata_of(top.folder))
   file_trees.walk_in(top.folder, entry => {
-    name = top.prefix + system.decode_file_name(entry.relative_path)
+    below = system.decode_file_name(entry.relative_path)
+    if entry.event is :found(_) | :failed(_) and below != "" and @exclusions.meet(below) {
+      return :skip
+    }
+
+    name = top.prefix + below
     if entry.event is :failed(cause) { Report.problem(name, :failed(cause)) }
     if entry.event is not :found(_) { return :skip }
 

@@ -1,5 +1,6 @@
 // Decides which of the files that a scan found a run covers.
 import system { FileTime }
+import ./patterns { Pattern }
 import ./stored { StoredFile }
 
 const seconds_per_day = 86_400
@@ -40,12 +41,15 @@ pub DayCount is Shown, FromText {
 
 // `began` is when the run did.
 pub data Scope {
+  patterns: List<Pattern> = [],
   min_size: ByteCount? = none,
   older_than: DayCount? = none,
   began: Moment = Moment.epoch(),
 }
 
-pub fn Scope.has_options(self) -> Bool { @min_size is not none or @older_than is not none }
+pub fn Scope.has_options(self) -> Bool {
+  not @patterns.is_empty() or @min_size is not none or @older_than is not none
+}
 
 pub data LeftOut {
   excluded: Int = 0,
@@ -54,12 +58,15 @@ pub data LeftOut {
   linked_elsewhere: Int = 0,
 }
 
-type Omission = too_small | too_new
+type Omission = too_small | too_new | linked_elsewhere
 
 // The first reason to leave `file` out, or none if the run covers it.
-fn Scope.omission(self, file: StoredFile) -> Omission? {
+fn Scope.omission(self, file: StoredFile, excluded: Int) -> Omission? {
   if @min_size is some(least) and file.seen.size < least.bytes { return :too_small }
   if @older_than is some(age) and not is_as_old(file.seen.modified, age, @began) { return :too_new }
+
+  // The names that the scan didn't find may be excluded ones.
+  if excluded > 0 and file.has_outside_link() { return :linked_elsewhere }
   none
 }
 
@@ -69,13 +76,15 @@ fn is_as_old(time: FileTime, age: DayCount, now: Moment) -> Bool {
   seconds * 1_000_000_000 + time.subsecond_nanos <= i128(now.micros()) * 1000
 }
 
-// Removes the files that the run doesn't cover, and counts them.
-pub fn Scope.leave_out(self, edit files: List<StoredFile>) -> LeftOut {
+// Removes the files that the run doesn't cover, and counts them. `excluded` is how many names were.
+pub fn Scope.leave_out(self, edit files: List<StoredFile>, excluded: Int) -> LeftOut {
   left_out = LeftOut {
-    too_small: files.count(file => @omission(file) == :too_small),
-    too_new: files.count(file => @omission(file) == :too_new),
+    excluded,
+    too_small: files.count(file => @omission(file, excluded) == :too_small),
+    too_new: files.count(file => @omission(file, excluded) == :too_new),
+    linked_elsewhere: files.count(file => @omission(file, excluded) == :linked_elsewhere),
   }
 
-  files.retain(file => @omission(file) is none)
+  files.retain(file => @omission(file, excluded) is none)
   left_out
 }
