@@ -16,7 +16,8 @@ pub data Tree { files: List<StoredFile>, disks: List<Text>, left_out: LeftOut }
 type Inventory {
   exclusions: Exclusions = Exclusions.new([]),
   files: Map<(Int, Int), StoredFile> = Map(),  // by device and inode
-  folders: Set<(Int, Int)> = Set(),
+  folders: Map<(Int, Int), Text> = Map(),
+  excluded: Set<(Int, Int)> = Set(),
   top_paths: Map<(Int, Int), Text> = Map(),
   disks: List<Text> = [],
   devices: Set<Int> = Set(),  // those that the current top has shown
@@ -33,7 +34,7 @@ pub fn scan(tops: Tops, scope: Scope = Scope {}) -> Tree {
 
   for top in tops.all { inventory.add_top(top) }
   inventory.exclusions.refuse_unmatched()
-  var files = inventory.files.values()
+  var files = inventory.stored_files()
   left_out = scope.leave_out(edit files, inventory.exclusions.count)
   Tree { files, disks: inventory.disks, left_out }
 }
@@ -58,6 +59,12 @@ fn Inventory.add_top(edit self, top: Top) {
   file_trees.walk_in(top.folder, entry => {
     below = system.decode_file_name(entry.relative_path)
     if entry.event is :found(_) | :failed(_) and below != "" and @exclusions.meet(below) {
+      // It's no problem if what's excluded can't be examined.
+      if (file_trees.metadata_of(entry) catch _ { none }) is some(seen) {
+        @refuse_other_top(top.path(), seen)
+        @excluded.add(id_of(seen))
+      }
+
       return :skip
     }
 
@@ -80,8 +87,8 @@ fn Inventory.add(edit self, name: Str, seen: Metadata) -> file_trees.WalkAction 
   id = id_of(seen)
 
   // A bind mount can show one folder twice. Counting its names twice would hide outside links.
-  if seen.kind == :folder and not @folders.has(id) {
-    @folders.add(id)
+  if seen.kind == :folder and not @folders.has(id) and not @excluded.has(id) {
+    @folders[id] = name
     if @devices.add(seen.device) { @disks.push(name) }
     return :enter
   }
@@ -95,4 +102,20 @@ fn Inventory.add(edit self, name: Str, seen: Metadata) -> file_trees.WalkAction 
   }
 
   :skip
+}
+
+// A bind mount can give a file an excluded name that its count of links doesn't show. That's added
+// to the count here, so that the file is left out like any other that has one.
+fn Inventory.stored_files(self) -> List<StoredFile> {
+  mounted_twice = @excluded.filter_map(id => @folders.get(id))
+  var files = @files.values()
+  for edit file in files {
+    has_excluded_name = @excluded.has(id_of(file.seen))
+      or mounted_twice.any(
+        folder => file.names.any(name => folder == "" or name.starts_with("{folder}/"))
+      )
+    if has_excluded_name { file.seen.links = max(file.seen.links, file.names.size + 1) }
+  }
+
+  files
 }

@@ -71,3 +71,15 @@ test "a top that a mount shows a second time is an overlap" {
   expect scan(trees.open_to_read(["./t", inner])) fails Overlap { .. }
   expect scan(trees.open_to_read([inner, "./t"])) fails Overlap { .. }
 }
+
+test "what a mount also shows under an excluded name is linked elsewhere, or isn't entered" {
+  for name in ["t/file", "t/view/a", "t/viewer", "t/later/b"] { put(name, "x") }
+  var inventory = Inventory {}
+  for name in ["file", "view", "view/a", "viewer"] {
+    _ = inventory.add(name, trees.stat("t/{name}"))
+  }
+
+  for name in ["file", "view", "later"] { inventory.excluded.add(id_of(trees.stat("t/{name}"))) }
+  expect inventory.add("later", trees.stat("t/later")) == :skip
+  expect inventory.stored_files().map(file => file.has_outside_link()) == [true, true, false]
+}
