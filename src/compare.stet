@@ -18,7 +18,12 @@ pub fn open(tops: Tops, stored: StoredFile) -> Opened {
 
   place = Place.find(tops, stored.name())
   file = place.folder().open(place.name) catch e { fail place.failure(e.reason) }
-  Opened { place, file, seen: stored.seen }
+  opened = Opened { place, file, seen: stored.seen }
+  if stored.is_pinned and opened.confirm().changed != stored.seen.changed {
+    fail opened.place.problem(:changed)
+  }
+
+  opened
 }
 
 pub fn Opened.sync(self) {

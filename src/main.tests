@@ -919,3 +919,43 @@ test "excluded names of any kind are counted, and are no problem if they can't b
     expect result.stdout.contains("left out: 4 excluded,")
   })
 }
+
+// It's tried at each file operation until an earlier group has been joined.
+test "a file that gains an excluded name before its turn gains no other, and loses none"
+    with scenarios {
+  with_tool(() => {
+    (file, is_moved) = (each("c", "d"), each(true, false))
+    var tried = 0
+    for operation in 1..1000 {
+      top = "t{operation}"
+      on_disk(() => {
+        for name in ["a", "b", "live/x"] { put("{top}/{name}", "first") }
+        for name in ["c", "d"] {
+          put("{top}/{name}", "second")
+          link("{top}/{name}", "{top}/{name}2")
+        }
+      })
+
+      inode = on_disk(() => stat("{top}/{file}").inode)
+      (_, was_early) = sim.pause_at_file_operation(
+        operation,
+        1m,
+        () => run_command("--exclude live {top}"),
+        _ => on_disk(() => {
+          if stat("{top}/a").links > 1 { return false }
+          trees.wait_for_next_tick()
+          link("{top}/{file}2", "{top}/live/new")
+          if is_moved { io.remove(system.any_path("{top}/{file}2")) }
+          true
+        }),
+      )
+
+      if was_early != true { break }
+      tried += 1
+      expect on_disk(() => (stat("{top}/{file}").inode, stat("{top}/{file}").links))
+        == (inode, if is_moved { 2 } else { 3 })
+    }
+
+    expect tried > 20
+  })
+}

@@ -86,5 +86,6 @@ pub fn Scope.leave_out(self, edit files: List<StoredFile>, excluded: Int) -> Lef
   }
 
   files.retain(file => @omission(file, excluded) is none)
+  for edit file in files { file.is_pinned = excluded > 0 }
   left_out
 }

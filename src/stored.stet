@@ -2,7 +2,11 @@
 import unix { Metadata }
 
 // `seen` is what the scan saw. `names` are its paths in the tree, as the report gives them.
-pub data StoredFile { seen: Metadata, names: List<Text> } where names.size > 0
+//
+// A file is pinned if it could gain an excluded name during the run. It's then only joined if its
+// status hasn't changed at all since the scan, as a new link or a rename changes it.
+pub data StoredFile { seen: Metadata, names: List<Text>, is_pinned: Bool = false }
+  where names.size > 0
 
 pub fn StoredFile.name(self) -> Str { @names[0] }
 
