@@ -959,3 +959,111 @@ test "a file that gains an excluded name before its turn gains no other, and los
     expect tried > 20
   })
 }
+
+// A run is given the first three, with `live` excluded or not.
+table Spot | folder: Str {
+  first    | "t/a"
+  second   | "t/b/sub"
+  live     | "t/b/live"
+  outside  | "t/c"
+}
+
+data Drawn { spot: Spot, more: Spot?, has_spare: Bool, is_small: Bool, is_new: Bool }
+data Chosen { excludes: Bool, has_min_size: Bool, has_age: Bool }
+
+fn Drawn.names(self, index: Int) -> List<Text> {
+  var names: List<Text> = ["{@spot.folder}/{index}"]
+  if @more is some(spot) { names.push("{spot.folder}/{index}b") }
+  names
+}
+
+fn Drawn.bytes(self) -> Text {
+  if @is_small { "x" } else { "xx" }
+}
+
+fn Drawn.spare(self, index: Int) -> Text { "{@spot.folder}/.samefile-{index.hex(16)}.spare" }
+
+// What the ticket's words make of a file.
+fn Drawn.fate(self, chosen: Chosen) -> Str {
+  is_found = [@spot, @more else @spot].map(
+    spot => spot != :outside and not (chosen.excludes and spot == :live)
+  )
+  if not is_found.has(true) { return "unseen" }
+  if chosen.has_min_size and @is_small { return "too small" }
+  if chosen.has_age and @is_new { return "too new" }
+  if chosen.excludes and is_found.has(false) { "linked elsewhere" } else { "examined" }
+}
+
+test "on any tree, a run joins all that it covers and touches nothing else" (
+  plan: List<Drawn>,
+  chosen: Chosen,
+) with scenarios {
+  with_tool(() => {
+    files = plan.first_items(10)
+    on_disk(() => {
+      for spot in Spot.all { io.make_folders(system.any_path(spot.folder)) }
+      for index, file in files {
+        names = file.names(index)
+        put(names[0], file.bytes())
+        for name in names[1..] { link(names[0], name) }
+        if file.has_spare { link(names[0], file.spare(index)) }
+        if not file.is_new { trees.set_modified(names[0], Clock.now() - 25h) }
+      }
+    })
+
+    var arguments = "t/b t/a"
+    if chosen.excludes { arguments.add(" --exclude live") }
+    if chosen.has_min_size { arguments.add(" --min-size 2") }
+    if chosen.has_age { arguments.add(" --older-than 1") }
+    before = on_disk(statuses_in_tree)
+    forecast = run_command("-n {arguments}")
+    expect on_disk(statuses_in_tree) == before
+    result = run_command(arguments)
+    after = on_disk(statuses_in_tree)
+    expect result.exit_code == 0 and forecast.exit_code == 0
+
+    fates = files.map(file => copy file.fate(chosen))
+    counts = ["too small", "too new", "linked elsewhere"].map(
+      reason => "{fates.count(fate => fate == reason)} {reason}"
+    )
+    left_out = "left out: {if chosen.excludes { 1 } else { 0 }} excluded, {counts.join(", ")}\n"
+    total = "total: {fates.count(fate => fate == "examined").with_noun("file", "files")} examined"
+    for stdout in [forecast.stdout, result.stdout] {
+      expect stdout.contains(total)
+      expect stdout.contains(left_out + total)
+        == (chosen.excludes or chosen.has_min_size or chosen.has_age)
+    }
+
+    freed = 512 * (Set.of(before.map(each => each.1)).size - Set.of(after.map(each => each.1)).size)
+    expect result.stdout.replace(",", "").cut_text("total").1?.contains("freed {freed} bytes")
+      == true
+
+    var survivors = Map<Bool, Int>()
+    for index, file in files {
+      for name in file.names(index) {
+        expect on_disk(() => read(name)) == file.bytes().bytes
+        inode = on_disk(() => stat(name).inode)
+        if fates[index] == "examined" and not name.starts_with("t/c/") {
+          expect survivors.get_or_insert(file.is_small, inode) == inode
+        } else if fates[index] != "examined" {
+          was = before.first_where(each => "t/{each.0}" == name) else panic("every name is in t")
+          expect after.filter(each => each.1 == was.1) == before.filter(each => each.1 == was.1)
+        }
+      }
+    }
+  })
+}
+
+test "what's left out isn't opened even to be synced, on a disk that syncs a name at a time"
+    with Fs, Disk, FileInfo, FileControl = FakeDisk.new(), Report = Printer.new() {
+  for name in ["t/a", "t/b", "t/live/x"] { put(name, "same") }
+  put("t/small", "x")
+  Fs.file_system = 0x6573_5546  // FUSE
+  tops = trees.open_to_edit(["t"])
+  live = Pattern.read("live") else panic("the pattern isn't empty")
+  tree = scan.scan(tops, Scope { patterns: [live], min_size: ByteCount { bytes: 2 } })
+  Fs.denied = ["t/live", "t/live/x", "t/small"]
+  join_tree(tops, tree, is_dry_run: false)
+  expect Report.problem never called
+  expect stat("t/a").is_same_file(stat("t/b"))
+}
