@@ -125,6 +125,22 @@ fn run(options: Options) -> u8 {
     if options.is_dry_run { shared and options.folders.size > 1 }
   }
 
+  // The joining is only given files that the options cover.
+  claim before join_tree(_, tree, _) {
+    any Clock.now() returned began {
+      every file in tree.files {
+        Scope {
+          min_size: options.min_size.last(),
+          older_than: options.older_than.last(),
+          began,
+        }.covers(file, tree.left_out.excluded)
+      }
+    }
+  }
+
+  // A refusal changes nothing.
+  claim if fails { join_tree never called }
+
   // The last size and age count. They're lists so that a malformed earlier one is refused too.
   scope = Scope {
     patterns: options.exclude,

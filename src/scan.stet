@@ -27,6 +27,10 @@ type Inventory {
 // reports and leaves out what it can't examine. Fails if it comes to one top from another, or if a
 // pattern with a slash matches nothing.
 pub fn scan(tops: Tops, scope: Scope = Scope {}) -> Tree {
+  claim if succeeds {
+    every file in result.files { scope.covers(file, result.left_out.excluded) }
+  }
+
   var inventory = Inventory { exclusions: Exclusions.new(scope.patterns) }
   for top in tops.all {
     inventory.note_top(top.path(), file_details.metadata_of(top.folder))

@@ -62,6 +62,8 @@ type Omission = too_small | too_new | linked_elsewhere
 
 // The first reason to leave `file` out, or none if the run covers it.
 fn Scope.omission(self, file: StoredFile, excluded: Int) -> Omission? {
+  claim (result is none) == @covers(file, excluded)
+
   if @min_size is some(least) and file.seen.size < least.bytes { return :too_small }
   if @older_than is some(age) and not is_as_old(file.seen.modified, age, @began) { return :too_new }
 
@@ -76,8 +78,26 @@ fn is_as_old(time: FileTime, age: DayCount, now: Moment) -> Bool {
   seconds * 1_000_000_000 + time.subsecond_nanos <= i128(now.micros()) * 1000
 }
 
+// What claims mean by a file that a run covers. It's written apart from `omission`, so that one
+// slip can't change both.
+pub spec fn Scope.covers(self, file: StoredFile, excluded: Int) -> Bool {
+  modified = file.seen.modified
+  age_in_nanos =
+    @began.micros() * 1000 - (modified.seconds * 1_000_000_000 + modified.subsecond_nanos)
+  (if @min_size is some(least) { file.seen.size >= least.bytes })
+    and (if @older_than is some(age) { age_in_nanos >= age.days * 24 * 3600 * 1_000_000_000 })
+    and (if excluded > 0 { file.seen.links <= file.names.size })
+}
+
 // Removes the files that the run doesn't cover, and counts them. `excluded` is how many names were.
 pub fn Scope.leave_out(self, edit files: List<StoredFile>, excluded: Int) -> LeftOut {
+  claim result.excluded == excluded
+  claim every file in files { @covers(file, excluded) and file.is_pinned == (excluded > 0) }
+
+  // No file is dropped without a reason, and each that's dropped is counted once.
+  claim files.size == (old files).count(file => @covers(file, excluded))
+  claim files.size + result.too_small + result.too_new + result.linked_elsewhere == (old files).size
+
   left_out = LeftOut {
     excluded,
     too_small: files.count(file => @omission(file, excluded) == :too_small),
