@@ -1,5 +1,10 @@
 # Notes
 
+## Open questions
+- **Should a dry run on several folders be refused if another run holds one?** It is, since the ticket
+  says that all of it holds for dry runs. But dry runs took no lock, and only a lock can tell. A real
+  run that starts in the instant of that look is refused as busy.
+
 ## Rules that must always hold
 The tree is all the folders that a run is given. Every rule holds across them.
 
@@ -14,7 +19,8 @@ The tree is all the folders that a run is given. Every rule holds across them.
    reading may move access times.
 7. A file that's left out, or that has any excluded name, gains no name and loses none.
 8. A refusal exits with 2, says why on standard error, prints no report and changes nothing.
-9. With one folder, `--exclude`, `--min-size` and `--older-than` change no answer unless they're given.
+9. With one folder and none of `--exclude`, `--min-size` and `--older-than`, nothing under "What a
+   run covers" changes any answer.
 
 ## Other rules
 - A copy that has a link outside the tree is preferred as the survivor. If there are several, the
@@ -53,10 +59,14 @@ The tree is all the folders that a run is given. Every rule holds across them.
 - A pattern with a slash is refused if it matches nothing that the scan meets. So is one that only
   matches inside an excluded folder. A name that two patterns match counts once, and meets both.
 - Once a run has excluded anything, it leaves out every file with more links than it found names for.
+  It also leaves and reports a file whose status changes at all between the scan and its turn, since
+  it may have gained an excluded name.
+- What a bind mount also shows under an excluded name is left out.
 - `--min-size` leaves out files shorter than SIZE bytes. `--older-than` leaves out those modified less
   than DAYS times 24 hours before the run began, so even 0 leaves out a file that's dated after that.
 - A value is only digits, and for a size a capital K, M or G. It overflows if its bytes or seconds
-  come to 2^63 or more. If either option is repeated, the last value counts.
+  come to 2^63 or more. If either option is repeated, the last value counts, but each has
+  to be well formed.
 - A file that's left out is never read, keeps even a leftover temporary name, isn't examined, and is
   no problem for the exit code. It's counted once: as too small, else too new, else linked elsewhere.
 - The "left out" line is printed if any of the three options is given, even if all its counts are 0.

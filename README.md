@@ -1,7 +1,7 @@
 # samefile
 
-Finds the identical files below a folder, joins them as hard links, and reports the space that is
-really freed. It's for Linux, and for trees that are finished: once files are joined, an edit in
+Finds the identical files below some folders, joins them as hard links, and reports the space that
+is really freed. It's for Linux, and for trees that are finished: once files are joined, an edit in
 place to one of them shows in all.
 
 ## Running it
@@ -21,7 +21,30 @@ On ext4, that prints:
     total: 2 files examined, 1 group, 1 new link, freed 589,824 bytes (576.0 KiB)
 
 It exits with 0 if all went well, 1 if it had to leave some files (each is named on standard error),
-and 2 if it couldn't start. Ctrl-C stops it between two names. It's safe to run again at any time.
+and 2 if it refused to start, in which case it changed nothing. Ctrl-C stops it between two names.
+It's safe to run again at any time.
+
+## Choosing what a run covers
+    samefile --exclude '202?/live' --exclude .git --min-size 4K --older-than 365 projects archive
+
+Several folders make one tree with one report, in which each path starts with its folder. A run is
+refused if two of them overlap, or if one can't be opened or is held by another run.
+
+| Option | Leaves out |
+|-|-|
+| `--exclude PATTERN` | Each name that matches, and all that's in such a folder. It may be repeated. |
+| `--min-size SIZE` | Files under SIZE bytes. SIZE may end in K, M or G, which are powers of 1,024. |
+| `--older-than DAYS` | Files modified less than DAYS times 24 hours before the run began. |
+
+A pattern without a slash matches a whole name at any depth. One with a slash matches a whole path
+below any of the folders, and the run is refused if it matches nothing. `*` matches any run of
+characters but a slash, and `?` one of them. All else is literal, and case matters. If a pattern
+starts with a dash, write `--exclude=-name`.
+
+Once a run has excluded anything, it also leaves out every file with links that it didn't find,
+since those may be excluded ones. With any of these options, a line comes before the total:
+
+    left out: 2 excluded, 1,204 too small, 3 too new, 0 linked elsewhere
 
 ## How it works
 1. It narrows the files by disk, size, owner, group and mode, and then by three samples of 4 KiB.
@@ -59,7 +82,12 @@ don't cover what another program does after the last look at a file.
   is its blocks, or nothing if it has links that the scan didn't find. Each group that's reported
   adds just its own savings to the total.
 - No other file of a set would leave more to free than the one that's ranked first.
-- A dry run links, swaps, renames, removes and locks nothing.
+- A dry run links, swaps, renames and removes nothing. It takes no lock on one folder, and only
+  shared ones on several.
+- Going by what the scan saw, no file that's handed on to be joined is under the size or the age that
+  was asked for, or has links that the scan didn't find once a name was excluded. No other file that
+  the scan found is dropped, and each that's dropped is counted once.
+- A run that's refused over its folders or its patterns hasn't begun to join or to clean up.
 
 ## What's only tested
 - That every copy is found and joined, in the least space that the limit on links allows. This is
@@ -73,10 +101,18 @@ don't cover what another program does after the last look at a file.
   another program, within the limits below. A simulation tries these at a run's file operations, one
   at a time.
 - That a folder which won't give up a temporary name gets just one for each owner, on reruns too.
-- That a finished run's links survive a power failure, on every disk in the tree.
+- That a finished run's links survive a power failure, on every disk and in every folder of the tree.
+- Reading the options, matching patterns, finding overlaps, and the reason that a file is counted
+  under.
+- That the joining keeps to the files that it's handed, so that one which is left out or has an
+  excluded name isn't read, and gains and loses no name. This is tried on generated trees, on a real
+  disk, and with an excluded name that's made during the run.
+- That a copy with names in several folders is counted once.
+- Bind mounts, which are only tried by showing the scan one folder twice.
 
 ## What's checked as it runs
-Symbolic links are never followed, and the runtime denies any path outside the folder.
+Symbolic links below the folders are never followed. The runtime denies any path outside those that
+the arguments name. It can't tell a folder from an option's value, so it allows both.
 
 ## What it can't see
 - **The figures count only the blocks of files.** A temporary name can make its folder grow for
@@ -93,6 +129,11 @@ Symbolic links are never followed, and the runtime denies any path outside the f
   edit and is reported.
 - An edit to the survivor that comes as a name is being joined to it shows in that name, as any
   later one does.
+- A file that gains an excluded name during a run is left and reported, but only if that comes before
+  its turn to be compared or to survive, and it had no leftover temporary name. Otherwise it may
+  still be joined, and the excluded name keeps its bytes.
+- A bind mount can hide an excluded name or an overlap, if its source lies inside a folder that the
+  scan doesn't enter.
 - Nothing says beforehand that a folder is append-only, so the first temporary name there stays
   until the folder lets a later run remove it. So does one for another user's file in a sticky
   folder.
