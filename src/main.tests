@@ -920,6 +920,25 @@ test "excluded names of any kind are counted, and are no problem if they can't b
   })
 }
 
+test "a pattern excludes a folder that the shell names" with scenarios {
+  with_tool(() => {
+    put_same(["projects/2019/x", "projects/2020/x", "projects/live/x"])
+    expect_report(
+      "--exclude live projects/2019 projects/2020 projects/live",
+      """
+        group 1: size 5 bytes, freed 512 bytes
+          keep  projects/2019/x
+          link  projects/2020/x
+        left out: 1 excluded, 0 too small, 0 too new, 0 linked elsewhere
+        total: 2 files examined, 1 group, 1 new link, freed 512 bytes
+
+        """,
+    )
+
+    expect on_disk(() => stat("projects/live/x").links) == 1
+  })
+}
+
 // It's tried at each file operation until an earlier group has been joined.
 test "a file that gains an excluded name before its turn gains no other, and loses none"
     with scenarios {
