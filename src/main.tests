@@ -987,8 +987,13 @@ table Spot | folder: Str {
   outside  | "t/c"
 }
 
+table Given  | folders: Str {
+  by_parent  | "t/b t/a"
+  one_by_one | "t/b/live t/b/sub t/a"
+}
+
 data Drawn { spot: Spot, more: Spot?, has_spare: Bool, is_small: Bool, is_new: Bool }
-data Chosen { excludes: Bool, has_min_size: Bool, has_age: Bool }
+data Chosen { given: Given, excludes: Bool, has_min_size: Bool, has_age: Bool }
 
 fn Drawn.names(self, index: Int) -> List<Text> {
   var names: List<Text> = ["{@spot.folder}/{index}"]
@@ -1030,7 +1035,7 @@ test "on any tree, a run joins all that it covers and touches nothing else" (
       }
     })
 
-    var arguments = "t/b t/a"
+    var arguments: Text = chosen.given.folders
     if chosen.excludes { arguments.add(" --exclude live") }
     if chosen.has_min_size { arguments.add(" --min-size 2") }
     if chosen.has_age { arguments.add(" --older-than 1") }
@@ -1070,6 +1075,76 @@ test "on any tree, a run joins all that it covers and touches nothing else" (
         }
       }
     }
+  })
+}
+
+table Project | folder: Str {
+  hidden      | ".live"
+  older       | "2019"
+  newer       | "2020"
+  live        | "live"
+}
+
+table Wildcard | pattern: Str {
+  word         | "live"
+  ending       | "*ive"
+  year         | "20?9"
+  years        | "2*"
+  dotted       | ".*"
+  file         | "1"
+  all          | "*"
+}
+
+// What's typed before and after a folder's path.
+table Spelling | before: Str        | after: Str {
+  plain        | ""                 | ""
+  slashes      | "./"               | "//"
+  absolute     | "/here/"           | "/"
+  detour       | "2019/live/../../" | ""
+}
+
+// Each project is in `top` if it's given, and otherwise outside it. Returns the names of each file.
+fn put_in_projects(top: Str, given: [Project], files: [(Project, Project?)]) -> List<List<Text>> {
+  folders = Map.of(Project.all, project => {
+    (project, "{top}{if given.has(project) { "" } else { "-outside" }}/{project.folder}")
+  })
+
+  for _, folder in folders { io.make_folders(system.any_path(folder)) }
+  var names = List<List<Text>>()
+  for index, (home, other) in files {
+    names.push(["{folders[home]}/{index}"])
+    put(names[index][0], "same")
+    if other is some(project) {
+      names[index].push("{folders[project]}/{index}b")
+      link(names[index][0], names[index][1])
+    }
+  }
+
+  names
+}
+
+test "folders that are given one by one are covered just as they are by way of their parent" (
+  first: Project,
+  others: List<Project>,
+  files: List<(Project, Project?)>,
+  wildcards: List<Wildcard>,
+  spelling: Spelling,
+) with scenarios {
+  with_tool(() => {
+    given = Project.all.filter(project => project == first or others.has(project))
+    options = wildcards.first_items(2).map(each => "--exclude '{each.pattern}'").join(" ")
+    folders = given.map(project => "{spelling.before}parts/{project.folder}{spelling.after}")
+    on_disk(() => io.make_folders("2019/live"))
+
+    outcomes = [("whole", "whole/."), ("parts", folders.join(" ")[..])].map(((top, operands)) => {
+      names =
+        on_disk(() => put_in_projects(top, given, files.first_items(8))).flat_map(each => each)
+      result = run_command("{options} {operands}")
+      summary = result.stdout.lines().filter(line => not line.starts_with("  ")).join("\n")
+      (result.exit_code, summary, on_disk(() => names.map(name => stat(name).links)))
+    })
+
+    expect outcomes[0].0 == 0 and outcomes[1] == outcomes[0]
   })
 }
 
