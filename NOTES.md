@@ -1,6 +1,10 @@
 # Notes
 
 ## Open questions
+- **If every FOLDER is excluded, should a pattern with a slash still refuse the run?** It does, as in
+  `--exclude t --exclude a/b t`, since it matches nothing that the scan meets, and such patterns were
+  to stay as they are. But a run whose FOLDERs are all excluded was also to exit with 0. Nothing is
+  changed either way.
 - **Should a dry run on several folders be refused if another run holds one?** It is, since the ticket
   says that all of it holds for dry runs. But dry runs took no lock, and only a lock can tell. A real
   run that starts in the instant of that look is refused as busy.
@@ -17,7 +21,8 @@ The tree is all the folders that a run is given. Every rule holds across them.
 5. When the file system refuses more links, the other copies are still joined, in a new group.
 6. Nothing outside the tree is replaced or removed, and a dry run changes nothing, except that
    reading may move access times.
-7. A file that's left out, or that has any excluded name, gains no name and loses none.
+7. A file that's left out, or that has any excluded name, gains no name and loses none. That goes for
+   every file in an excluded folder, whether the scan met that folder or it was given as a FOLDER.
 8. A refusal exits with 2, says why on standard error, prints no report and changes nothing.
 9. With one folder and none of `--exclude`, `--min-size` and `--older-than`, nothing under "What a
    run covers" changes any answer.
@@ -54,8 +59,11 @@ The tree is all the folders that a run is given. Every rule holds across them.
 ## What a run covers
 - Folders are scanned in the order given, which settles a tie between survivors. One that's given
   twice or lies inside another is refused as an overlap, even if an `--exclude` would part them.
-- `--exclude` leaves out each name that matches, and an excluded folder is never entered. A FOLDER
-  itself is never excluded. An empty pattern is refused.
+- `--exclude` leaves out each name that matches, and an excluded folder is never entered. An empty
+  pattern is refused.
+- A FOLDER whose own name is excluded counts as one excluded name, and still counts as given. It's
+  opened, checked for overlaps and held like the others, and their paths keep their prefix. If every
+  FOLDER is excluded, the run prints the "left out" line and a total of nothing, and exits with 0.
 - A pattern with a slash is refused if it matches nothing that the scan meets. So is one that only
   matches inside an excluded folder. A name that two patterns match counts once, and meets both.
 - Once a run has excluded anything, it leaves out every file with more links than it found names for.

@@ -41,6 +41,12 @@ below any of the folders, and the run is refused if it matches nothing. `*` matc
 characters but a slash, and `?` one of them. All else is literal, and case matters. If a pattern
 starts with a dash, write `--exclude=-name`.
 
+A pattern without a slash also matches a FOLDER's own name, so `samefile --exclude live projects/*`
+leaves out projects/live. That name is the last part as it's typed, less trailing slashes, so a
+symbolic link goes by its own name and not its target's. The parts before the last are never
+matched, and the root and a FOLDER whose last part is `.` or `..` have no name to match. So
+`--exclude live` doesn't protect the FOLDER `live/sub` or `live/.`, or `.` when you're in live.
+
 Once a run has excluded anything, it also leaves out every file with links that it didn't find,
 since those may be excluded ones. With any of these options, a line comes before the total:
 
@@ -107,6 +113,8 @@ don't cover what another program does after the last look at a file.
 - That the joining keeps to the files that it's handed, so that one which is left out or has an
   excluded name isn't read, and gains and loses no name. This is tried on generated trees, on a real
   disk, and with an excluded name that's made during the run.
+- That an excluded FOLDER isn't entered, and that folders which are given one by one are covered just
+  as they are by way of their parent.
 - That a copy with names in several folders is counted once.
 - Bind mounts, which are only tried by showing the scan one folder twice.
 
@@ -132,8 +140,8 @@ the arguments name. It can't tell a folder from an option's value, so it allows 
 - A file that gains an excluded name during a run is left and reported, but only if that comes before
   its turn to be compared or to survive, and it had no leftover temporary name. Otherwise it may
   still be joined, and the excluded name keeps its bytes.
-- A bind mount can hide an excluded name or an overlap, if its source lies inside a folder that the
-  scan doesn't enter.
+- A bind mount can hide an excluded name or an overlap, if either end of it lies inside a folder
+  that the scan doesn't enter, such as an excluded FOLDER.
 - Nothing says beforehand that a folder is append-only, so the first temporary name there stays
   until the folder lets a later run remove it. So does one for another user's file in a sticky
   folder.

@@ -68,6 +68,13 @@ pub fn Exclusions.meet(edit self, path: Str) -> Bool {
   is_excluded
 }
 
+// The same for a top folder's own name, which only a pattern without a slash can match.
+pub fn Exclusions.meet_top(edit self, name: Str) -> Bool {
+  is_excluded = @patterns.any(((pattern, _)) => not pattern.has_slash() and pattern.matches(name))
+  if is_excluded { @count += 1 }
+  is_excluded
+}
+
 pub fn Exclusions.refuse_unmatched(self) {
   for (pattern, has_matched) in @patterns {
     if pattern.has_slash() and not has_matched { fail Unmatched { pattern: pattern.text } }

@@ -58,6 +58,8 @@ fn Inventory.refuse_other_top(self, current: Str, seen: Metadata) {
 }
 
 fn Inventory.add_top(edit self, top: Top) {
+  if top.name is some(name) and @exclusions.meet_top(name) { return }
+
   @devices.clear()
   _ = @add(top.path(), file_details.metadata_of(top.folder))
   file_trees.walk_in(top.folder, entry => {

@@ -5,7 +5,8 @@
 import cli
 import io
 
-pub data Top { folder: io.Folder, prefix: Text }
+// `name` is what a pattern can match the folder itself by.
+pub data Top { folder: io.Folder, prefix: Text, name: Text? }
 
 // The path of the folder itself.
 pub fn Top.path(self) -> Str { @prefix.trim_suffix("/") }
@@ -51,7 +52,7 @@ pub fn Tops.of(take named: List<(Text, io.Folder)>) -> Tops {
   for (name, folder) in take named {
     prefix = if is_alone { "" } else { "{without_trailing_slashes(name)}/" }
     by_prefix[prefix] = all.size
-    all.push(Top { folder, prefix })
+    all.push(Top { folder, prefix, name: own_name(name) })
   }
 
   Tops { all, by_prefix }
@@ -61,6 +62,13 @@ fn without_trailing_slashes(name: Str) -> Str {
   var rest = name
   while rest.strip_suffix("/") is some(shorter) { rest = shorter }
   rest
+}
+
+// The last part of a folder's path as it was typed. The root, `.` and `..` have no name.
+fn own_name(typed: Str) -> Text? {
+  path = without_trailing_slashes(typed)
+  last = path.cut_last('/').1 else path
+  if last is "" | "." | ".." { none } else { last }
 }
 
 // Returns the top that `path` is in, and the rest of the path, which is empty for the top itself.

@@ -21,3 +21,16 @@ test located {
   ["a/../b", "a"], "a/b/x"        => ("a/", "b/x")
   ["/here/a", "./b/."], "./b/./x" => ("./b/./", "x")
 }
+
+test own_name {
+  "live"            => "live"
+  "/projects/live/" => "live"
+  "live/../2019//"  => "2019"
+  "./.git"          => ".git"
+  "..."             => "..."
+  "."               => none
+  "live/./"         => none
+  "live/.."         => none
+  "/"               => none
+  "//"              => none
+}

@@ -44,3 +44,19 @@ done
 
 joined a/x b/x
 joined a/x elsewhere/x
+
+# A folder that the shell names is excluded too, even if its name isn't UTF-8.
+odd=projects/$(printf 'li\377ve')
+mkdir -p projects/2019 projects/2020 projects/live "$odd"
+for folder in projects/*; do seq 2000 > "$folder/x"; done
+left_out="projects/live projects/live/x $odd $odd/x"
+touch -d '3 days ago' $left_out
+statuses > before
+
+for mode in --dry-run --; do
+  "$PROGRAM" --exclude 'li*ve' $mode projects/* > out 2> err || fail "the run failed"
+  grep -qx 'left out: 2 excluded, 0 too small, 0 too new, 0 linked elsewhere' out || fail "wrong counts"
+  statuses | cmp before - || fail "an excluded FOLDER was read or changed"
+done
+
+joined projects/2019/x projects/2020/x
