@@ -617,8 +617,7 @@ test "a run is refused if any folder can't be opened" with scenarios {
   })
 }
 
-test "a run is refused if another holds any folder, but a dry run on just that one isn't"
-    with scenarios {
+test "a run is refused if another holds any folder, but a dry run never is" with scenarios {
   with_tool(() => {
     put_same(["t/a/x", "t/a/y", "t/b/x", "t/c/x"])
     (_, was_tried) = sim.pause_at_file_operation(
@@ -626,8 +625,14 @@ test "a run is refused if another holds any folder, but a dry run on just that o
       1m,
       () => run_command("t/b t/c"),
       _ => {
-        expect_refusal("t/a t/c", "busy")
-        expect run_command("-n t/c").exit_code == 0
+        statuses = on_disk(statuses_in_tree)
+        result = run_command("t/a t/c")
+        expect result.exit_code == 2 and result.stdout == "" and result.stderr.contains("busy")
+        for folders in ["t/c", "t/a t/c", "t/b t/c"] {
+          expect run_command("-n {folders}").exit_code == 0
+        }
+
+        expect on_disk(statuses_in_tree) == statuses
         true
       },
     )
@@ -636,16 +641,25 @@ test "a run is refused if another holds any folder, but a dry run on just that o
   })
 }
 
-test "a dry run on several folders doesn't hold them" with scenarios {
+test "a dry run on several folders never turns a real run away" with scenarios {
   with_tool(() => {
-    put_same(["t/a/x", "t/b/x"])
-    (_, code) = sim.pause_at_file_operation(
-      15,
-      1m,
-      () => run_command("-n t/a t/b"),
-      _ => run_command("t/b").exit_code,
-    )
-    expect code == 0
+    var tried = 0
+    for operation in 1..1000 {
+      top = "t{operation}"
+      put_same(["{top}/a/x", "{top}/b/x"])
+      (_, real) = sim.pause_at_file_operation(
+        operation,
+        1m,
+        () => run_command("-n {top}/a {top}/b"),
+        _ => run_command("{top}/a {top}/b"),
+      )
+
+      result = real else break
+      tried += 1
+      expect (result.exit_code, result.stderr) == (0, "")
+    }
+
+    expect tried > 20
   })
 }
 

@@ -30,8 +30,9 @@ statuses > before
 for mode in --dry-run --; do
   refused overlap "$PROGRAM" $mode a shortcut
   refused overlap "$PROGRAM" $mode a/away elsewhere
-  refused busy flock b "$PROGRAM" $mode a b
 done
+
+refused busy flock b "$PROGRAM" a b
 
 for mode in --dry-run --; do
   "$PROGRAM" --exclude live/ --exclude '*.lock' --min-size 1K --older-than 2 $mode a b/ a/away \
@@ -60,3 +61,8 @@ for mode in --dry-run --; do
 done
 
 joined projects/2019/x projects/2020/x
+
+# A dry run takes no lock, so a folder that's held makes no difference to it.
+"$PROGRAM" --dry-run projects/* > forecast
+flock projects/live "$PROGRAM" --dry-run projects/* > out 2> err || fail "a dry run was refused"
+cmp forecast out || fail "a held folder changed a dry run's report"
