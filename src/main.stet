@@ -121,8 +121,9 @@ fn run(options: Options) -> u8 {
       and io.Folder.rename never called
   }
 
-  claim before io.Folder.lock(_, _, shared) {
-    if options.is_dry_run { shared and options.folders.size > 1 }
+  // A dry run takes no lock of any kind, so it can't turn a real run away.
+  claim if options.is_dry_run {
+    io.Folder.lock never called and FileControl.flock never called and Disk.lock never called
   }
 
   // The joining is only given files that the options cover.
