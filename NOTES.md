@@ -5,9 +5,6 @@
   `--exclude t --exclude a/b t`, since it matches nothing that the scan meets, and such patterns were
   to stay as they are. But a run whose FOLDERs are all excluded was also to exit with 0. Nothing is
   changed either way.
-- **Should a dry run on several folders be refused if another run holds one?** It is, since the ticket
-  says that all of it holds for dry runs. But dry runs took no lock, and only a lock can tell. A real
-  run that starts in the instant of that look is refused as busy.
 
 ## Rules that must always hold
 The tree is all the folders that a run is given. Every rule holds across them.
@@ -26,6 +23,8 @@ The tree is all the folders that a run is given. Every rule holds across them.
 8. A refusal exits with 2, says why on standard error, prints no report and changes nothing.
 9. With one folder and none of `--exclude`, `--min-size` and `--older-than`, nothing under "What a
    run covers" changes any answer.
+10. A dry run takes no lock, however many folders it has. It's never refused because another run
+    holds a folder, and it never turns a real run away.
 
 ## Other rules
 - A copy that has a link outside the tree is preferred as the survivor. If there are several, the
@@ -46,9 +45,7 @@ The tree is all the folders that a run is given. Every rule holds across them.
 - Once such a name can't be removed, as in an append-only folder or beside another user's file in a
   sticky one, that owner's other copies in the folder are left and reported.
 - A run that isn't stopped early syncs its changes before it prints the total.
-- A run is refused if another holds one of the very folders that it's given. A dry run holds none.
-  On one folder it takes no lock. On several, it's refused as a real run is, and to find that out it
-  takes a shared lock on each for an instant.
+- A real run is refused if another holds one of the very folders that it's given.
 - The report leaves out a group that gained no name. Its paths are relative to the folder, or with
   several start with their folder as typed, less trailing slashes. They show control characters and
   invalid bytes as U+FFFD.

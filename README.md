@@ -28,7 +28,8 @@ It's safe to run again at any time.
     samefile --exclude '202?/live' --exclude .git --min-size 4K --older-than 365 projects archive
 
 Several folders make one tree with one report, in which each path starts with its folder. A run is
-refused if two of them overlap, or if one can't be opened or is held by another run.
+refused if two of them overlap, or if one can't be opened. A real run is also refused if another
+holds one, but a dry run never is.
 
 | Option | Leaves out |
 |-|-|
@@ -88,8 +89,8 @@ don't cover what another program does after the last look at a file.
   is its blocks, or nothing if it has links that the scan didn't find. Each group that's reported
   adds just its own savings to the total.
 - No other file of a set would leave more to free than the one that's ranked first.
-- A dry run links, swaps, renames and removes nothing. It takes no lock on one folder, and only
-  shared ones on several.
+- A dry run links, swaps, renames, removes and locks nothing, however many folders it has. It does
+  ask the system about open writers, which takes a lease (see below).
 - Going by what the scan saw, no file that's handed on to be joined is under the size or the age that
   was asked for, or has links that the scan didn't find once a name was excluded. No other file that
   the scan found is dropped, and each that's dropped is counted once.
@@ -147,6 +148,9 @@ the arguments name. It can't tell a folder from an option's value, so it allows 
   folder.
 - Linux only tells of open writers on a local disk, and for your own files unless you're root. It
   lists `trusted.*` attributes only to root.
+- To ask about writers, any run, even a dry one, takes a read lease on a file for an instant. That
+  keeps no other run out, but a program that opens the file to write just then has to wait for it,
+  or try again if it asked not to wait.
 - Inode flags don't have to match, since it can't read them. So a name can take on the survivor's
   `nodump` flag (`chattr +d`), and drop out of a backup that honors it.
 - Where names can't be swapped, as on NFS, it checks and then renames. No name goes missing, but a

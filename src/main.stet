@@ -93,24 +93,8 @@ fn join_tree(tops: Tops, take tree: scan.Tree, is_dry_run: Bool) {
 
 // Keeps a second run out of the same folder. It's a courtesy: each step checks what it acts on, so
 // runs that overlap do no harm, and a file system without locks can go without.
-fn lock(top: io.Folder, shared: Bool) -> io.Lock? {
-  top.lock(wait: 0s, shared) catch io.Error { reason: :unsupported, .. } { none }
-}
-
-// Fails if another run holds one of the folders. A dry run holds none, but on several folders it's
-// refused as a real one is. Only a lock can tell, so it takes a shared one and lets go at once.
-fn hold(tops: Tops, is_dry_run: Bool) -> List<io.Lock> {
-  claim if succeeds and is_dry_run { result.is_empty() }
-
-  if not is_dry_run {
-    return tops.all.filter_map(top => lock(top.folder, shared: false))
-  }
-
-  if tops.all.size > 1 {
-    for top in tops.all { _lock = lock(top.folder, shared: true) }
-  }
-
-  []
+fn lock(top: io.Folder) -> io.Lock? {
+  top.lock(wait: 0s) catch io.Error { reason: :unsupported, .. } { none }
 }
 
 fn run(options: Options) -> u8 {
@@ -121,7 +105,7 @@ fn run(options: Options) -> u8 {
       and io.Folder.rename never called
   }
 
-  // A dry run takes no lock of any kind, so it can't turn a real run away.
+  // A dry run takes no lock, not even a shared one, so it can't turn a real run away.
   claim if options.is_dry_run {
     io.Folder.lock never called and FileControl.flock never called and Disk.lock never called
   }
@@ -151,7 +135,7 @@ fn run(options: Options) -> u8 {
   }
 
   tops = Tops.open(options.folders, options.is_dry_run)
-  _locks = hold(tops, options.is_dry_run)
+  _locks = if options.is_dry_run { [] } else { tops.all.filter_map(top => lock(top.folder)) }
   var printer = Printer.new(options.is_dry_run)
   tree = with Report = edit printer { scan.scan(tops, scope) }
   (examined, left_out) = (tree.files.size, tree.left_out)
