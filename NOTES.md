@@ -1,10 +1,10 @@
 # Notes
 
 ## Open questions
-- **If every FOLDER is excluded, should a pattern with a slash still refuse the run?** It does, as in
-  `--exclude t --exclude a/b t`, since it matches nothing that the scan meets, and such patterns were
-  to stay as they are. But a run whose FOLDERs are all excluded was also to exit with 0. Nothing is
-  changed either way.
+- **In a summary, which FOLDER gets the space of a copy that had names in several?** The last of them
+  in the order given, since replacing its name there is what frees it. The others count just their
+  new links. "The space freed by the copies that had those names" would give it to each of them, but
+  rule 4 counts space only once, and the lines would come to more than the total.
 
 ## Rules that must always hold
 The tree is all the folders that a run is given. Every rule holds across them.
@@ -25,6 +25,8 @@ The tree is all the folders that a run is given. Every rule holds across them.
    run covers" changes any answer.
 10. A dry run takes no lock, however many folders it has. It's never refused because another run
     holds a folder, and it never turns a real run away.
+11. `--summary` changes only what's printed. The same names are joined to the same survivors, and the
+    total is the same.
 
 ## Other rules
 - A copy that has a link outside the tree is preferred as the survivor. If there are several, the
@@ -49,9 +51,20 @@ The tree is all the folders that a run is given. Every rule holds across them.
 - The report leaves out a group that gained no name. Its paths are relative to the folder, or with
   several start with their folder as typed, less trailing slashes. They show control characters and
   invalid bytes as U+FFFD.
-- A run that a signal stops while it's joining prints its totals, and then ends by that signal.
-- A closed pipe stops a run as a signal does. If the report can't be written for another reason, such
-  as a full disk, the run goes on and exits with 101.
+- A run that a signal stops while it's joining prints any summary of what it had done and its totals,
+  and then ends by that signal.
+- A closed pipe stops a run as a signal does, once the run writes to it. With `--summary`, that's only
+  after the joining. If the report can't be written for another reason, such as a full disk, the run
+  goes on and exits with 101.
+
+## What a summary shows
+- In place of the groups, `--summary` prints a line for each FOLDER in the order given, even if it's
+  the only one, is excluded or had nothing joined.
+- A line counts the names in its FOLDER that the full report lists as `link`, and the space of each
+  copy that was freed by losing one of them. A survivor counts for nothing. So the lines add up to
+  the total.
+- A FOLDER is shown as typed, less trailing slashes, and the root as `/`. Odd characters show as they
+  do in the report's paths.
 
 ## What a run covers
 - Folders are scanned in the order given, which settles a tie between survivors. One that's given
@@ -61,8 +74,9 @@ The tree is all the folders that a run is given. Every rule holds across them.
 - A FOLDER whose own name is excluded counts as one excluded name, and still counts as given. It's
   opened, checked for overlaps and held like the others, and their paths keep their prefix. If every
   FOLDER is excluded, the run prints the "left out" line and a total of nothing, and exits with 0.
-- A pattern with a slash is refused if it matches nothing that the scan meets. So is one that only
-  matches inside an excluded folder. A name that two patterns match counts once, and meets both.
+- A pattern with a slash is refused if it matches nothing that the scan meets, even if every FOLDER is
+  excluded. So is one that only matches inside an excluded folder. A name that two patterns match
+  counts once, and meets both.
 - Once a run has excluded anything, it leaves out every file with more links than it found names for.
   It also leaves and reports a file whose status changes at all between the scan and its turn, since
   it may have gained an excluded name.
