@@ -5,8 +5,8 @@
 import cli
 import io
 
-// `name` is what a pattern can match the folder itself by.
-pub data Top { folder: io.Folder, prefix: Text, name: Text? }
+// `name` is what a pattern can match the folder itself by, and `label` is what a summary calls it.
+pub data Top { folder: io.Folder, prefix: Text, name: Text?, label: Text }
 
 // The path of the folder itself.
 pub fn Top.path(self) -> Str { @prefix.trim_suffix("/") }
@@ -52,7 +52,7 @@ pub fn Tops.of(take named: List<(Text, io.Folder)>) -> Tops {
   for (name, folder) in take named {
     prefix = if is_alone { "" } else { "{without_trailing_slashes(name)}/" }
     by_prefix[prefix] = all.size
-    all.push(Top { folder, prefix, name: own_name(name) })
+    all.push(Top { folder, prefix, name: own_name(name), label: label_of(name) })
   }
 
   Tops { all, by_prefix }
@@ -71,19 +71,27 @@ fn own_name(typed: Str) -> Text? {
   if last is "" | "." | ".." { none } else { last }
 }
 
+fn label_of(typed: Str) -> Text {
+  path = without_trailing_slashes(typed)
+  if path == "" { "/" } else { path }
+}
+
 // Returns the top that `path` is in, and the rest of the path, which is empty for the top itself.
+pub fn Tops.locate(self, path: Str) -> (read Top, Str) {
+  index = @index_of(path)
+  (@all[index], path[@all[index].path().size..].trim_prefix("/"))
+}
+
+// Returns the position in `all` of the top that `path` is in.
 //
 // One prefix can start with another, as `a/../b/` does with `a/`. The longer is the right one,
 // since the scan of `a` can only come to that path if the two overlap.
-pub fn Tops.locate(self, path: Str) -> (read Top, Str) {
-  if @all is [only] { return (only, path) }
+pub fn Tops.index_of(self, path: Str) -> Size {
+  if @all.size == 1 { return 0 }
 
   var start = path
   loop {
-    if @by_prefix.get("{start}/") is some(index) {
-      return (@all[index], path[start.size..].trim_prefix("/"))
-    }
-
+    if @by_prefix.get("{start}/") is some(index) { return index }
     start = start[..start.find_last('/') else panic("a path starts with its folder's prefix")]
   }
 }

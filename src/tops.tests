@@ -34,3 +34,12 @@ test own_name {
   "/"               => none
   "//"              => none
 }
+
+test label_of {
+  "p/2019"      => "p/2019"
+  "./p//2020//" => "./p//2020"
+  "a/../b/."    => "a/../b/."
+  "./"          => "."
+  "/"           => "/"
+  "//"          => "/"
+}
