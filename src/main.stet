@@ -16,6 +16,7 @@ import ./report { Printer, Report }
 import ./scan
 import ./scope { ByteCount, DayCount, Scope }
 import ./spares { StuckFolders }
+import ./summary { Summary }
 import ./syncing
 import ./tops { Tops }
 
@@ -56,6 +57,7 @@ claim never uses FileControl.remove_in except [relink.relink, relink.remove_if_e
 data Options {
   folders: Folders,
   is_dry_run: Bool,            // report what would be joined, and change nothing
+  wants_summary: Bool,         // print a line for each FOLDER in place of the groups
   exclude: List<Pattern>,      // leave out each name that matches, or with a slash each path
   min_size: List<ByteCount>,   // leave out files under SIZE bytes, which may end in K, M or G
   older_than: List<DayCount>,  // leave out files modified in the last DAYS days
@@ -66,6 +68,7 @@ type Folders = List<cli.File> where it.size > 0
 Options is cli.Cli {
   folders as "FOLDER",
   is_dry_run as "-n --dry-run",
+  wants_summary as "--summary",
   exclude as "--exclude PATTERN",
   min_size as "--min-size SIZE",
   older_than as "--older-than DAYS"
@@ -136,7 +139,8 @@ fn run(options: Options) -> u8 {
 
   tops = Tops.open(options.folders, options.is_dry_run)
   _locks = if options.is_dry_run { [] } else { tops.all.filter_map(top => lock(top.folder)) }
-  var printer = Printer.new(options.is_dry_run)
+  summary = if options.wants_summary { some(Summary.new(tops)) } else { none }
+  var printer = Printer.new(options.is_dry_run, summary)
   tree = with Report = edit printer { scan.scan(tops, scope) }
   (examined, left_out) = (tree.files.size, tree.left_out)
 
@@ -145,6 +149,7 @@ fn run(options: Options) -> u8 {
     with Report = edit printer { join_tree(tops, tree, options.is_dry_run) }
   })
 
+  printer.print_summary()
   if scope.has_options() { report.print_left_out(left_out) }
   printer.print_totals(examined, was_stopped: received is not none)
   if received is some(signal) { Signals.exit_with_signal(signal) }

@@ -1298,3 +1298,149 @@ test "what's left out isn't opened even to be synced, on a disk that syncs a nam
   expect Report.problem never called
   expect stat("t/a").is_same_file(stat("t/b"))
 }
+
+test "--summary prints a line for each FOLDER in place of the groups" with scenarios {
+  with_tool(() => {
+    put_same(["p/2019/x", "p/2020/x", "p/2021/x"])
+    on_disk(() => for name in ["p/2020/y", "p/2021/sub/y"] { put(name, "other\n") })
+    expect run_command("-n --summary p/2019 p/2020 p/2021") == CommandResult {
+      stdout: """
+        folder p/2019: 0 new links, would free 0 bytes
+        folder p/2020: 1 new link, would free 512 bytes
+        folder p/2021: 2 new links, would free 1,024 bytes (1.0 KiB)
+        total: 5 files examined, 2 groups, 3 new links, would free 1,536 bytes (1.5 KiB)
+
+        """,
+    }
+
+    expect_report(
+      "--summary p/2019/ ./p/2020//",
+      """
+        folder p/2019: 0 new links, freed 0 bytes
+        folder ./p/2020: 1 new link, freed 512 bytes
+        total: 3 files examined, 1 group, 1 new link, freed 512 bytes
+
+        """,
+    )
+
+    expect_report(
+      "--summary p/2021 p/2019",
+      """
+        folder p/2021: 1 new link, freed 512 bytes
+        folder p/2019: 0 new links, freed 0 bytes
+        total: 3 files examined, 1 group, 1 new link, freed 512 bytes
+
+        """,
+    )
+
+    expect_report(
+      "p/2019 p/2020 p/2021",
+      """
+        group 1: size 6 bytes, freed 512 bytes
+          keep  p/2020/y
+          link  p/2021/sub/y
+        total: 3 files examined, 1 group, 1 new link, freed 512 bytes
+
+        """,
+    )
+
+    expect run_command("--help").stdout.contains("--summary")
+  })
+}
+
+test "a summary has a line for an only FOLDER" with scenarios {
+  with_tool(() => {
+    put_same(["t/a", "t/b", "t/sub/c"])
+    (typed, shown) = each(("t/", "t"), ("./", "."), ("/", "/"), ("//", "/"))
+    expect_report(
+      "--summary {typed}",
+      """
+        folder {shown}: 2 new links, freed 1,024 bytes (1.0 KiB)
+        total: 3 files examined, 1 group, 2 new links, freed 1,024 bytes (1.0 KiB)
+
+        """,
+    )
+  })
+}
+
+test "a summary has a line for an excluded FOLDER, and then says what was left out" with scenarios {
+  with_tool(() => {
+    put_same(["p/2019/x", "p/2020/x"])
+    on_disk(() => for name in ["p/2019/y", "p/2020/y", "p/live/y"] { put(name, "other\n") })
+    expect_report(
+      "--summary --exclude live --min-size 6 p/2019 p/live p/2020",
+      """
+        folder p/2019: 0 new links, freed 0 bytes
+        folder p/live: 0 new links, freed 0 bytes
+        folder p/2020: 1 new link, freed 512 bytes
+        left out: 1 excluded, 2 too small, 0 too new, 0 linked elsewhere
+        total: 2 files examined, 1 group, 1 new link, freed 512 bytes
+
+        """,
+    )
+  })
+}
+
+test "a summary tells apart FOLDERs whose paths start alike" with scenarios {
+  with_tool(() => {
+    put_same(["t/a/x", "t/a2/x", "t/b/x", "t/b/y"])
+    expect_report(
+      "--summary t/a t/a2 t/a/../b",
+      """
+        folder t/a: 0 new links, freed 0 bytes
+        folder t/a2: 1 new link, freed 512 bytes
+        folder t/a/../b: 2 new links, freed 1,024 bytes (1.0 KiB)
+        total: 4 files examined, 1 group, 3 new links, freed 1,536 bytes (1.5 KiB)
+
+        """,
+    )
+  })
+}
+
+test "a summary counts a copy's space once, in its last FOLDER, and not if it has an outside link"
+    with scenarios {
+  with_tool(() => {
+    put_same(["t/a/kept", "t/b/backed_up", "t/b/shared"])
+    on_disk(() => {
+      link("t/a/kept", "backup/kept")
+      link("t/b/backed_up", "backup/backed_up")
+      link("t/b/shared", "t/c/shared")
+    })
+
+    (folders, lines) = each(
+      ("t/b t/c", "t/b: 2 new links, freed 0 bytes\nfolder t/c: 1 new link, freed 512 bytes"),
+      ("t/c t/b", "t/c: 1 new link, freed 0 bytes\nfolder t/b: 2 new links, freed 512 bytes"),
+    )
+    expect_report(
+      "--summary t/a {folders}",
+      """
+        folder t/a: 0 new links, freed 0 bytes
+        folder {lines}
+        total: 3 files examined, 1 group, 3 new links, freed 512 bytes
+
+        """,
+    )
+  })
+}
+
+test "a FOLDER's name can't forge a line of a summary" with scenarios {
+  with_tool(() => {
+    on_disk(() => io.make_folders("t\nfolder u"))
+    expect_report(
+      "--summary 't\nfolder u'",
+      "folder t\u{fffd}folder u: 0 new links, freed 0 bytes\n{nothing_examined}",
+    )
+  })
+}
+
+test "problems and refusals are the same with --summary" with scenarios {
+  with_tool(() => {
+    on_disk(() => for name in ["t/a/b", "t/a/c"] { put(name, "x", mode: 0) })
+    full = run_command("t")
+    expect full.exit_code == 1
+    expect run_command("--summary t")
+      == CommandResult { ..full, stdout: "folder t: 0 new links, freed 0 bytes\n{full.stdout}" }
+    expect_refusal("--summary --exclude t --exclude a/b t", "a/b matches nothing")
+    expect_refusal("--summary t t/a", "overlap")
+  })
+}

@@ -2,6 +2,7 @@
 import printf
 import system { FsError }
 import ./scope { LeftOut }
+import ./summary { Summary }
 
 // Why a name was left as it was.
 pub type Reason =
@@ -31,16 +32,20 @@ pub port Report {
   problem(name: Str, reason: Reason)
 }
 
-// Prints each group and problem as it comes, and keeps the totals.
+// Prints each group and problem as it comes, and keeps the totals. If it has a summary, it adds the
+// groups to that in place of printing them.
 pub type Printer {
   is_dry_run: Bool,
+  summary: Summary?,
   groups: Int = 0,
   names: Int = 0,
   freed: Int = 0,
   pub readonly problems: Int = 0,
 }
 
-pub fn Printer.new(is_dry_run: Bool = false) -> Printer { Printer { is_dry_run } }
+pub fn Printer.new(is_dry_run: Bool = false, take summary: Summary? = none) -> Printer {
+  Printer { is_dry_run, summary }
+}
 
 pub Printer is Report {
   fn group(edit self, group: Group) {
@@ -50,6 +55,11 @@ pub Printer is Report {
     @groups += 1
     @names += group.joined.sum(each => each.names.size)
     @freed += group.freed()
+    if edit @summary is some(summary) {
+      for joined in group.joined { summary.add(joined) }
+      return
+    }
+
     Console.print("group {@groups}: size {amount(group.size)}, {@savings(group.freed())}")
     for name in group.kept { Console.print("  keep  {printable(name)}") }
     for joined in group.joined.sorted_by(each => each.names) {
@@ -70,6 +80,15 @@ pub Printer is Report {
   }
 }
 
+// Prints a line for each folder, if there's a summary.
+pub fn Printer.print_summary(self) {
+  summary = @summary else return
+  for share in summary.shares {
+    folder = printable(share.label)
+    Console.print("folder {folder}: {new_links(share.names)}, {@savings(share.freed)}")
+  }
+}
+
 pub fn print_left_out(counts: LeftOut) {
   parts: List<Text> = [
     "{counts.excluded.with_commas()} excluded",
@@ -85,7 +104,7 @@ pub fn Printer.print_totals(self, files: Size, was_stopped: Bool) {
   var parts: List<Text> = [
     "{files.with_noun("file", "files")} examined",
     @groups.with_noun("group", "groups"),
-    @names.with_noun("new link", "new links"),
+    new_links(@names),
     @savings(@freed),
   ]
 
@@ -93,6 +112,8 @@ pub fn Printer.print_totals(self, files: Size, was_stopped: Bool) {
   if was_stopped { parts.push("stopped early") }
   Console.print("total: {parts.join(", ")}")
 }
+
+fn new_links(count: Int) -> Text { count.with_noun("new link", "new links") }
 
 fn Printer.savings(self, bytes: Int) -> Text {
   "{if @is_dry_run { "would free" } else { "freed" }} {amount(bytes)}"

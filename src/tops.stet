@@ -11,7 +11,10 @@ pub data Top { folder: io.Folder, prefix: Text, name: Text?, label: Text }
 // The path of the folder itself.
 pub fn Top.path(self) -> Str { @prefix.trim_suffix("/") }
 
-pub type Tops { pub readonly all: List<Top>, by_prefix: Map<Text, Size> }
+pub type Tops { pub readonly all: List<Top>, pub readonly prefixes: Prefixes }
+
+// Tells which top a path is in. It holds no open folder, so it can be copied.
+pub type Prefixes { indexes: Map<Text, Size> }
 
 // Two of the folders are the same, or one lies inside the other.
 pub data Overlap { outer: Text, inner: Text }
@@ -48,14 +51,14 @@ fn refuse_overlap(names: [cli.File]) {
 // Each of `named` is a folder's name as it was typed, and that folder.
 pub fn Tops.of(take named: List<(Text, io.Folder)>) -> Tops {
   is_alone = named.size == 1
-  var all = List<Top>(), by_prefix = Map<Text, Size>()
+  var all = List<Top>(), indexes = Map<Text, Size>()
   for (name, folder) in take named {
     prefix = if is_alone { "" } else { "{without_trailing_slashes(name)}/" }
-    by_prefix[prefix] = all.size
+    indexes[prefix] = all.size
     all.push(Top { folder, prefix, name: own_name(name), label: label_of(name) })
   }
 
-  Tops { all, by_prefix }
+  Tops { all, prefixes: Prefixes { indexes } }
 }
 
 fn without_trailing_slashes(name: Str) -> Str {
@@ -78,20 +81,20 @@ fn label_of(typed: Str) -> Text {
 
 // Returns the top that `path` is in, and the rest of the path, which is empty for the top itself.
 pub fn Tops.locate(self, path: Str) -> (read Top, Str) {
-  index = @index_of(path)
+  index = @prefixes.index_of(path)
   (@all[index], path[@all[index].path().size..].trim_prefix("/"))
 }
 
-// Returns the position in `all` of the top that `path` is in.
+// Returns the index in `Tops.all` of the top that `path` is in.
 //
 // One prefix can start with another, as `a/../b/` does with `a/`. The longer is the right one,
 // since the scan of `a` can only come to that path if the two overlap.
-pub fn Tops.index_of(self, path: Str) -> Size {
-  if @all.size == 1 { return 0 }
+pub fn Prefixes.index_of(self, path: Str) -> Size {
+  if @indexes.size == 1 { return 0 }
 
   var start = path
   loop {
-    if @by_prefix.get("{start}/") is some(index) { return index }
+    if @indexes.get("{start}/") is some(index) { return index }
     start = start[..start.find_last('/') else panic("a path starts with its folder's prefix")]
   }
 }
