@@ -1444,3 +1444,100 @@ test "problems and refusals are the same with --summary" with scenarios {
     expect_refusal("--summary t t/a", "overlap")
   })
 }
+
+fn inodes_of(files: [List<Text>]) -> Map<Text, Int> {
+  on_disk(() => Map.of(files.flat_map(names => names), name => (copy name, stat(name).inode)))
+}
+
+// What a summary should say, going by the disk alone. Each of `files` is the names of a file of one
+// block, and `before` has the inodes that they had before the run.
+fn summary_by_disk(folders: [Text], files: [List<Text>], before: Map<Text, Int>) -> Text {
+  after = inodes_of(files)
+  var lines = List<Text>(), counted = Set<Int>()
+
+  // A copy's space goes to the last folder that had a name for it.
+  for folder in folders.reversed() {
+    moved = before.filter((name, inode) => name.starts_with("{folder}/") and after[name] != inode)
+    var bytes = 0
+    for _, inode in moved {
+      if not after.values().has(inode) and counted.add(inode) { bytes += 512 }
+    }
+
+    links = moved.size.with_noun("new link", "new links")
+    rounded = if bytes < 1024 { "" } else { " ({(F64(bytes) / 1024.0).to_fixed(1)} KiB)" }
+    lines.push("folder {folder}: {links}, freed {bytes.with_commas()} bytes{rounded}\n")
+  }
+
+  lines.reversed().join("")
+}
+
+// For each name, the position of the first name that its file had before the run.
+fn survivors_of(files: [List<Text>], before: Map<Text, Int>) -> List<Int?> {
+  inodes_of(files).values().map(inode => before.values().find(inode))
+}
+
+test "on any tree, --summary changes only what's printed, and says what each FOLDER lost" (
+  first: Project,
+  others: List<Project>,
+  plan: List<(Project, Project?)>,
+) with scenarios {
+  with_tool(() => {
+    given = Set.of([first] + others).keys()
+    [full, brief] = ["full", "brief"].map(top => {
+      files = on_disk(() => put_in_projects(top, given, plan.first_items(8)))
+      on_disk(() => for names in files { trees.set_modified(names[0], Moment.epoch()) })
+      before = inodes_of(files)
+      folders = given.map(project => "{top}/{project.folder}")
+      result = run_command("{if top == "brief" { "--summary" } else { "" }} {folders.join(" ")}")
+      total = result.stdout.lines().last() else ""
+      if top == "brief" {
+        expect result.stdout == "{summary_by_disk(folders, files, before)}{total}\n"
+      }
+
+      (result.exit_code, result.stderr, copy total, survivors_of(files, before))
+    }) else panic("there are two runs")
+
+    expect full.0 == 0 and brief == full
+  })
+}
+
+test "a signal leaves a summary of what was done" with scenarios {
+  with_tool(() => {
+    var stopped_midway = 0
+    for operation in 1..1000 {
+      folders = ["a", "b", "c"].map(name => "t{operation}/{name}")
+      files: List<List<Text>> = [
+        ["{folders[0]}/x", "{folders[0]}/x2"],
+        ["{folders[1]}/y", "{folders[2]}/y"],
+        ["{folders[1]}/z"],
+      ]
+
+      put_same(files.map(names => names[0]))
+      on_disk(() => for names in files[..2] { link(names[0], names[1]) })
+      before = inodes_of(files)
+      process = scenarios.start_command("--summary {folders.join(" ")}")
+      (code, was_sent) = sim.pause_at_file_operation(
+        operation,
+        1m,
+        () => process.wait_for_exit(1h),
+        _ => {
+          process.signal(:int)
+          true
+        },
+      )
+
+      if was_sent is none { break }
+      moved = inodes_of(files).count((name, inode) => before[name] != inode)
+      expect code == 130 or (code == 0 and moved == 3)
+
+      // Only a signal that comes before the joining starts ends the run without a total.
+      if moved == 0 and process.stdout() == "" { continue }
+      (lines, total) = process.stdout().cut_text("total: ")
+      expect lines == summary_by_disk(folders, files, before)
+      expect total?.ends_with(", stopped early\n") == (code == 130)
+      if 0 < moved < 3 { stopped_midway += 1 }
+    }
+
+    expect stopped_midway > 0
+  })
+}
