@@ -42,8 +42,12 @@ pub type Printer {
   freed: Int = 0,
   pub readonly problems: Int = 0,
 }
+  // The folders add up to the total, so no link or space is counted twice or left out.
+  claim if @summary is some(summary) { summary.names() == @names and summary.freed() == @freed }
 
 pub fn Printer.new(is_dry_run: Bool = false, take summary: Summary? = none) -> Printer {
+  proved require if summary is some(given) { given.names() == 0 and given.freed() == 0 }
+
   Printer { is_dry_run, summary }
 }
 
@@ -56,7 +60,14 @@ pub Printer is Report {
     @names += group.joined.sum(each => each.names.size)
     @freed += group.freed()
     if edit @summary is some(summary) {
-      for joined in group.joined { summary.add(joined) }
+      for index, joined in group.joined {
+        invariant summary.names() == old @names + group.joined[..index].sum(each => each.names.size)
+        invariant summary.freed()
+          == old @freed + group.joined[..index].sum(each => each.freed else 0)
+
+        summary.add(joined)
+      }
+
       return
     }
 

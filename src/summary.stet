@@ -15,9 +15,28 @@ pub fn Summary.new(tops: Tops) -> Summary {
 // A copy may have had names in several folders, but it's freed only once, as it loses the last. So
 // that name's folder gets the space.
 pub fn Summary.add(edit self, joined: Joined) {
-  for name in joined.names { @shares[@prefixes.index_of(name)].names += 1 }
+  require not joined.names.is_empty()
+  claim @names() == (old self).names() + joined.names.size
+  claim @freed() == (old self).freed() + (joined.freed else 0)
 
-  bytes = joined.freed else return
-  last_name = joined.names.last() else panic("a copy is freed by losing a name")
-  @shares[@prefixes.index_of(last_name)].freed += bytes
+  // A folder gets no space from a copy that gave it no new link.
+  claim @shares.size == (old @shares).size and every index, share in @shares {
+    share.freed == (old @shares)[index].freed or share.names > (old @shares)[index].names
+  }
+
+  for index, name in joined.names {
+    invariant @freed()
+      == (old self).freed() + (if index == joined.names.size { joined.freed else 0 } else { 0 })
+    invariant @shares.size == (old @shares).size and every at, each in @shares {
+      each == (old @shares)[at] or each.names > (old @shares)[at].names
+    }
+
+    edit share = @shares[@prefixes.index_of(name)]
+    share.names += 1
+    if index == joined.names.size - 1 { share.freed += joined.freed else 0 }
+  }
 }
+
+pub spec fn Summary.names(self) -> Int { @shares.sum(share => share.names) }
+
+pub spec fn Summary.freed(self) -> Int { @shares.sum(share => share.freed) }
