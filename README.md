@@ -53,6 +53,18 @@ since those may be excluded ones. With any of these options, a line comes before
 
     left out: 2 excluded, 1,204 too small, 3 too new, 0 linked elsewhere
 
+## What each folder gave back
+`samefile --summary projects/*` prints a line for each FOLDER in place of the groups:
+
+    folder projects/2019: 0 new links, freed 0 bytes
+    folder projects/2020: 1 new link, freed 4,096 bytes (4.0 KiB)
+    total: 2 files examined, 1 group, 1 new link, freed 4,096 bytes (4.0 KiB)
+
+A line counts the names in that folder that were replaced, and the space that this freed. A folder
+gets nothing for holding a survivor. If a copy had names in several folders, each counts its own new
+links, and the space goes to the last of them in the order given. The lines come when the joining
+ends, or when Ctrl-C stops it.
+
 ## How it works
 1. It narrows the files by disk, size, owner, group and mode, and then by three samples of 4 KiB.
 2. It chooses a survivor. A file with a link outside the tree comes first, since that can't be freed
@@ -88,6 +100,9 @@ don't cover what another program does after the last look at a file.
   seen with just one link, and it adds just the blocks that it had. A dry run's forecast for a copy
   is its blocks, or nothing if it has links that the scan didn't find. Each group that's reported
   adds just its own savings to the total.
+- The links and the space that a summary counts for the folders add up to those counted for the
+  total. No folder gets space from a copy unless it gets a new link from it too. Which folder a name
+  is in, and the printing, are only tested.
 - No other file of a set would leave more to free than the one that's ranked first.
 - A dry run links, swaps, renames, removes and locks nothing, however many folders it has. It does
   ask the system about open writers, which takes a lease (see below).
@@ -117,6 +132,9 @@ don't cover what another program does after the last look at a file.
 - That an excluded FOLDER isn't entered, and that folders which are given one by one are covered just
   as they are by way of their parent.
 - That a copy with names in several folders is counted once.
+- That `--summary` changes only what's printed, and that each line gives the names and the space that
+  its FOLDER gave up. This is tried on generated trees. The lines are also checked on a real disk, and
+  after a signal at each file operation.
 - Bind mounts, which are only tried by showing the scan one folder twice.
 
 ## What's checked as it runs
