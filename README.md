@@ -79,37 +79,50 @@ Here, 400,000 small files with 227,000 copies took about 70 s and 320 MB of memo
 
 ## What's proved
 The proofs are about the calls that the program makes, and the answers that the system gives it. They
-don't cover what another program does after the last look at a file.
+don't cover what another program does after the last look at a file. That the options are read
+correctly, every file is found and the report prints the right figures is only tested.
 
+Below, a file's *change time* is its ctime, which a writer can't put back as it can the modification
+time.
+
+**Your files**
 - The program never writes a file's bytes, owner, mode or attributes. The only names that it makes,
   removes or renames away are temporary ones, `.samefile-*.spare`.
-- A name is replaced only after a comparison of its file with the survivor has found a match. A
-  match means the same owner, group and mode, the same name and value for every extended attribute
-  that the system lists, and the same bytes if neither file changed while it was read.
-- A comparison gives no answer unless both open files are the ones that the scan saw, and each has
-  the same time of last status change after the reading as before it.
-- The link that takes a name's place was first seen to lead to the survivor that was compared: the
-  same device and inode, with the same size, owner, group, mode and modification time. The name
-  itself was seen to lead to the compared copy, in the same way.
-- A copy's last name in the tree is replaced only if the copy and the survivor were each seen to
-  still have the time of last status change that they had in their latest comparison.
-- A temporary name is removed only if the last look at it showed a file with another name, or the
-  compared copy after its swap.
-- The survivor is synced before the first name in its group is replaced.
-- In a real run, a copy adds to its group's savings only if its name was replaced and it was last
-  seen with just one link, and it adds just the blocks that it had. A dry run's forecast for a copy
-  is its blocks, or nothing if it has links that the scan didn't find. Each group that's reported
-  adds just its own savings to the total.
-- The links and the space that a summary counts for the folders add up to those counted for the
-  total. No folder gets space from a copy unless it gets a new link from it too. Which folder a name
-  is in, and the printing, are only tested.
-- No other file of a set would leave more to free than the one that's ranked first.
+- A name is replaced only after its file has been compared with the survivor, and has matched. That
+  means the same owner, group and mode, the same extended attributes as far as the system lists them,
+  and the same bytes if neither file changed while it was read.
+- A comparison counts only if both files are the ones that the scan saw, and neither one's change
+  time moved while it was read.
+- Before a name is replaced, the program checks that it still leads to the compared copy, and that
+  the new link leads to the survivor. Each has to be the very same file, with the size, owner, group,
+  mode and modification time that the scan saw.
+- Before a copy loses its last name in the tree, the program also checks that neither file's change
+  time has moved since they were last compared.
+- A temporary name is removed only if its file was last seen to have another name, or is the compared
+  copy that has just been replaced.
+- The survivor is synced to the disk before the first name in its group is replaced.
 - A dry run links, swaps, renames, removes and locks nothing, however many folders it has. It does
   ask the system about open writers, which takes a lease (see below).
-- Going by what the scan saw, no file that's handed on to be joined is under the size or the age that
-  was asked for, or has links that the scan didn't find once a name was excluded. No other file that
-  the scan found is dropped, and each that's dropped is counted once.
-- A run that's refused over its folders or its patterns hasn't begun to join or to clean up.
+
+**The figures**
+- A real run counts a copy's space only if it replaced the copy's name, and last saw it with no other
+  link. It then counts just the blocks that the copy had.
+- A dry run counts a copy's space only if it matched, and the scan found all of its links. It too
+  counts just the copy's blocks. That it counts no copy twice is only tested.
+- Each group that's reported adds just its own savings to the total.
+- In a summary, the folders' links and space add up to the total. No folder gets space from a copy
+  unless it gets a new link from it too. Which folder a name is in is only tested.
+- Among files that may be identical, the one that's ranked best as a survivor leaves the most to
+  free. That the run then keeps that one is only tested.
+
+**What a run covers**
+- No file is picked for joining if the scan saw it as too small for `--min-size` or too new for
+  `--older-than`. Once the scan has counted an excluded name, no file is picked that has links which
+  it didn't find. These three checks drop no other file, and count each that they drop once.
+- A run that's refused over its folders or its patterns hasn't begun to join.
+
+The rest of `--exclude` is only tested: that a matching name is noticed, counted and left out. So is
+that a run is refused when it should be, and that the joining keeps to the files that were picked.
 
 ## What's only tested
 - That every copy is found and joined, in the least space that the limit on links allows. This is
