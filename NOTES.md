@@ -1,10 +1,7 @@
 # Notes
 
 ## Open questions
-- **In a summary, which FOLDER gets the space of a copy that had names in several?** The last of them
-  in the order given, since replacing its name there is what frees it. The others count just their
-  new links. "The space freed by the copies that had those names" would give it to each of them, but
-  rule 4 counts space only once, and the lines would come to more than the total.
+None.
 
 ## Rules that must always hold
 The tree is all the folders that a run is given. Every rule holds across them.
@@ -27,6 +24,10 @@ The tree is all the folders that a run is given. Every rule holds across them.
     holds a folder, and it never turns a real run away.
 11. `--summary` changes only what's printed. The same names are joined to the same survivors, and the
     total is the same.
+12. No name is joined to a file that has no real name in the tree.
+13. A folder is blamed only for what it really refused.
+14. A run that isn't stopped early syncs all its changes, on every disk and in every FOLDER, before it
+    prints the total, or reports that it couldn't.
 
 ## Other rules
 - A copy that has a link outside the tree is preferred as the survivor. If there are several, the
@@ -46,7 +47,6 @@ The tree is all the folders that a run is given. Every rule holds across them.
   one that a kill left behind, unless it's its file's only name, in which case it's reported.
 - Once such a name can't be removed, as in an append-only folder or beside another user's file in a
   sticky one, that owner's other copies in the folder are left and reported.
-- A run that isn't stopped early syncs its changes before it prints the total.
 - A real run is refused if another holds one of the very folders that it's given.
 - The report leaves out a group that gained no name. Its paths are relative to the folder, or with
   several start with their folder as typed, less trailing slashes. They show control characters and
@@ -63,6 +63,7 @@ The tree is all the folders that a run is given. Every rule holds across them.
 - A line counts the names in its FOLDER that the full report lists as `link`, and the space of each
   copy that was freed by losing one of them. A survivor counts for nothing. So the lines add up to
   the total.
+- A copy with names in several FOLDERs gives its space to the last of them in the order given.
 - A FOLDER is shown as typed, less trailing slashes, and the root as `/`. Odd characters show as they
   do in the report's paths.
 
