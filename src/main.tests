@@ -1541,3 +1541,91 @@ test "a signal leaves a summary of what was done" with scenarios {
     expect stopped_midway > 0
   })
 }
+
+const leftover_name = ".samefile-0123456789abcdef.spare"
+
+test "a leftover name of a file outside the tree is removed, and nothing is joined to it"
+    with scenarios {
+  with_tool(() => {
+    put_same(["p/live/x", "p/2020/x"])
+    on_disk(() => link("p/live/x", "p/2020/{leftover_name}"))
+    expect_report("p/2020", "total: 2 files examined, 0 groups, 0 new links, freed 0 bytes\n")
+    expect not are_joined("p/live/x", "p/2020/x")
+    expect on_disk(() => io.list_names("p/2020")) == ["x"]
+  })
+}
+
+test "a leftover file is joined to a real one and removed, even if it's the older" with scenarios {
+  with_tool(() => {
+    put_same(["t/{leftover_name}", "t/x"])
+    expect_report(
+      "t",
+      """
+        group 1: size 5 bytes, freed 512 bytes
+          keep  x
+          link  {leftover_name}
+        total: 2 files examined, 1 group, 1 new link, freed 512 bytes
+
+        """,
+    )
+
+    expect_report(
+      "--exclude '.samefile-*' t",
+      """
+        left out: 0 excluded, 0 too small, 0 too new, 0 linked elsewhere
+        total: 1 file examined, 0 groups, 0 new links, freed 0 bytes
+
+        """,
+    )
+  })
+}
+
+test "a summary gives a leftover file's space to its FOLDER" with scenarios {
+  with_tool(() => {
+    put_same(["p/2019/{leftover_name}", "p/2020/x", "p/2020/y"])
+    expect_report(
+      "--summary p/2019 p/2020",
+      """
+        folder p/2019: 1 new link, freed 512 bytes
+        folder p/2020: 1 new link, freed 512 bytes
+        total: 3 files examined, 1 group, 2 new links, freed 1,024 bytes (1.0 KiB)
+
+        """,
+    )
+  })
+}
+
+fn kept_line(path: Str) -> Text {
+  "samefile: {path}: an earlier run left this, and it was kept because it has no other name\n"
+}
+
+test "leftover files that only match each other are kept and reported" with scenarios {
+  with_tool(() => {
+    names: List<Text> = [leftover_name, ".samefile-1123456789abcdef.spare"]
+    put_same(names.map(name => "t/{name}"))
+    expect run_command("t") == CommandResult {
+      exit_code: 1,
+      stdout: "total: 2 files examined, 0 groups, 0 new links, freed 0 bytes, 2 problems\n",
+      stderr: names.map(name => kept_line(name)).join(""),
+    }
+
+    expect files_in_tree() == names
+  })
+}
+
+test "a leftover file that matches nothing doesn't hold up the others" with scenarios {
+  with_tool(() => {
+    on_disk(() => put("t/{leftover_name}", "lone\n"))
+    put_same(["t/x", "t/y"])
+    stdout = """
+      group 1: size 5 bytes, freed 512 bytes
+        keep  x
+        link  y
+      total: 3 files examined, 1 group, 1 new link, freed 512 bytes, 1 problem
+
+      """
+
+    expect run_command("t")
+      == CommandResult { exit_code: 1, stdout, stderr: kept_line(leftover_name) }
+  })
+}
