@@ -50,6 +50,11 @@ claim never uses FileControl.swap_in except [relink.relink]
 claim never uses io.Folder.rename except [relink.relink]
 claim never uses relink.relink except [groups.offer]
 
+// Names are only joined to a file that the run reached by a real name in the tree.
+claim before relink.relink(survivor) { is_real(survivor.place.path) }
+
+spec fn is_real(path: Str) -> Bool { not spares.is_spare(path.cut_last('/').1 else path) }
+
 // These two prove that a removal loses no file.
 claim never uses FileControl.remove_in except [relink.relink, relink.remove_if_extra]
 

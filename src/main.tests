@@ -1629,3 +1629,63 @@ test "a leftover file that matches nothing doesn't hold up the others" with scen
       == CommandResult { exit_code: 1, stdout, stderr: kept_line(leftover_name) }
   })
 }
+
+// The names that a file has after some runs were killed. The two kinds have the same samples.
+type SpareCount = Int where 0 <= it <= 2
+data Remains { has_real_name: Bool, spares: SpareCount, has_outside_name: Bool, kind: Bool }
+
+fn Remains.spare_names(self, index: Int) -> List<Text> {
+  List.filled_by(@spares, number => ".samefile-{(index * 2 + number).hex(16)}.spare")
+}
+
+test "whatever kills left behind, only real files survive, and only unmatched leftovers stay" (
+  plan: List<Remains>,
+) with scenarios {
+  with_tool(() => {
+    files = plan.filter(file => file.has_real_name or file.spares > 0).first_items(6)
+    inodes = on_disk(() => {
+      io.make_folders("t")
+      List.filled_by(files.size, index => {
+        file = files[index]
+        put("outside/{index}", trees.marked(16_384, if file.kind { 4096 } else { 4097 }))
+        if file.has_real_name { link("outside/{index}", "t/{index}") }
+        for name in file.spare_names(index) { link("outside/{index}", "t/{name}") }
+        inode = stat("outside/{index}").inode
+        if not file.has_outside_name { io.remove("outside/{index}") }
+        inode
+      })
+    })
+
+    forecast = run_command("-n t")
+    result = run_command("t")
+    expect forecast.stdout.replace("would free", "freed").cut_text("total: ").0
+      == result.stdout.cut_text("total: ").0
+    expect result.stdout.contains("total: {files.size.with_noun("file", "files")} examined")
+
+    names = files_in_tree()
+    var kept = List<Text>()
+    for index, file in files {
+      has_real_copy = files.any(other => other.has_real_name and other.kind == file.kind)
+      is_only_here = not file.has_real_name and not file.has_outside_name
+      left = file.spare_names(index).filter(name => names.has(name))
+      expect left.size == if is_only_here and not has_real_copy { 1 } else { 0 }
+      kept.append(left)
+      for name in file.spare_names(index) {
+        expect result.stdout.contains(name) == (is_only_here and has_real_copy)
+      }
+
+      if file.has_real_name {
+        expect inodes.find(on_disk(() => stat("t/{index}").inode)) is some(survivor)
+          and files[survivor].has_real_name
+        for at, other in files {
+          if other.has_real_name {
+            expect are_joined("t/{index}", "t/{at}") == (other.kind == file.kind)
+          }
+        }
+      }
+    }
+
+    expect result.stderr == kept.map(name => kept_line(name)).join("")
+    expect result.exit_code == if kept.is_empty() { 0 } else { 1 }
+  })
+}
