@@ -45,7 +45,11 @@ The tree is all the folders that a run is given. Every rule holds across them.
 - If the survivor can't be read, synced or linked to, it's reported and the next best takes over.
 - Names of the form `.samefile-<16 hex digits>.spare` belong to this program. A later run removes
   one that a kill left behind, unless it's its file's only name, in which case it's reported.
-- Once such a name can't be removed, as in an append-only folder or beside another user's file in a
+- A file whose only names in the tree are temporary ones never survives, but is examined or left out
+  like any other. If it has a link outside the tree, those names are just removed, and no report lists
+  it. Otherwise it's joined to an identical real file, listed as a `link` and removed. If there's none,
+  it keeps one name, and a real run reports it.
+- Once a temporary name can't be removed, as in an append-only folder or beside another user's file in a
   sticky one, that owner's other copies in the folder are left and reported.
 - A real run is refused if another holds one of the very folders that it's given.
 - The report leaves out a group that gained no name. Its paths are relative to the folder, or with

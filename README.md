@@ -68,7 +68,8 @@ ends, or when Ctrl-C stops it.
 ## How it works
 1. It narrows the files by disk, size, owner, group and mode, and then by three samples of 4 KiB.
 2. It chooses a survivor. A file with a link outside the tree comes first, since that can't be freed
-   anyway. Then come the fewest disk blocks, the most links and the oldest.
+   anyway. Then come the fewest disk blocks, the most links and the oldest. A file that has only
+   temporary names in the tree, which a killed run left, is never chosen.
 3. It compares each copy with the survivor, byte for byte, just before it replaces it. A copy with
    several names is compared again before it loses the last.
 4. It links the survivor to a temporary name, swaps that with the copy's name in one atomic step,
@@ -91,6 +92,7 @@ time.
 - A name is replaced only after its file has been compared with the survivor, and has matched. That
   means the same owner, group and mode, the same extended attributes as far as the system lists them,
   and the same bytes if neither file changed while it was read.
+- A name is only joined to a file that the run opened by a real name, and not a temporary one.
 - A comparison counts only if both files are the ones that the scan saw, and neither one's change
   time moved while it was read.
 - Before a name is replaced, the program checks that it still leads to the compared copy, and that
@@ -112,7 +114,7 @@ time.
 - Each group that's reported adds just its own savings to the total.
 - In a summary, the folders' links and space add up to the total. No folder gets space from a copy
   unless it gets a new link from it too. Which folder a name is in is only tested.
-- Among files that may be identical, the one that's ranked best as a survivor leaves the most to
+- Among real files that may be identical, the one that's ranked best as a survivor leaves the most to
   free. That the run then keeps that one is only tested.
 
 **What a run covers**
@@ -135,6 +137,8 @@ that a run is refused when it should be, and that the joining keeps to the files
 - That no name or edit is lost to a kill, a power failure, a failing disk, a signal, a second run or
   another program, within the limits below. A simulation tries these at a run's file operations, one
   at a time.
+- That what a killed run left is removed, joined or kept as it should be. This is tried on generated
+  trees.
 - That a folder which won't give up a temporary name gets just one for each owner, on reruns too.
 - That a finished run's links survive a power failure, on every disk and in every folder of the tree.
 - Reading the options, matching patterns, finding overlaps, and the reason that a file is counted

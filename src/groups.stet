@@ -45,6 +45,8 @@ fn fill_group(
   claim Report.group.calls.size <= 1
 
   best = queue.pop_front() else return []
+  if best.is_leftover() { return [] }
+
   survivor = compare.open(tops, best) catch e {
     Report.problem(e.name, e.reason)
     return []

@@ -1,27 +1,29 @@
 // Removes the spare names that an earlier run left behind.
 //
-// Most are extra links to a file in the tree, and are removed before any joining. One may also be
-// the last name of a copy that had just been replaced. That's joined like any other file, so that
-// afterward it's an extra link too.
+// Most are extra links to a file in the tree or outside it, and are removed before any joining. One
+// may also be the last name of a copy that had just been replaced. That's joined to an identical
+// real file, so that afterward it's an extra link too.
 import unix { Metadata }
 import ./places { Place }
 import ./relink
 import ./report { Report }
-import ./spares { SpareName, StuckFolders, is_spare }
+import ./spares { SpareName, StuckFolders, is_spare_path }
 import ./stored { StoredFile }
 import ./tops { Tops }
 
 pub data Leftover { path: Text, owner: Int }
 
-// Takes the spare names away from each file that has a real name too, and returns them.
-pub fn take_extra(edit files: [StoredFile]) -> List<Leftover> {
-  var extra = List<Leftover>()
+// Takes the spare names away from each file that has another name too, and returns them. A file
+// whose other names are all outside the tree is dropped.
+pub fn take_extra(edit files: List<StoredFile>) -> List<Leftover> {
+  var extra = find(files.filter(belongs_outside))
+  files.retain(file => not belongs_outside(file))
   for edit file in files {
     found = leftovers_of(file)
     if 0 < found.size < file.names.size {
       file = StoredFile {
         seen: Metadata { ..file.seen, links: file.seen.links - found.size },
-        names: file.names.filter(path => not is_spare(last_part(path))),
+        names: file.names.filter(path => not is_spare_path(path)),
       }
 
       extra.append(found)
@@ -31,11 +33,15 @@ pub fn take_extra(edit files: [StoredFile]) -> List<Leftover> {
   extra
 }
 
+fn belongs_outside(file: StoredFile) -> Bool {
+  file.has_outside_link() and file.names.all(path => is_spare_path(path))
+}
+
 pub fn find(files: [StoredFile]) -> List<Leftover> { files.flat_map(leftovers_of) }
 
 fn leftovers_of(file: StoredFile) -> List<Leftover> {
   file.names
-    .filter(path => is_spare(last_part(path)))
+    .filter(path => is_spare_path(path))
     .map(path => Leftover { path, owner: file.seen.user })
 }
 
@@ -52,5 +58,3 @@ pub fn remove(tops: Tops, leftovers: [Leftover], edit stuck: StuckFolders) {
     }
   }
 }
-
-fn last_part(path: Str) -> Str { path.cut_last('/').1 else path }

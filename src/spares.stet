@@ -12,6 +12,8 @@ pub fn is_spare(name: Str) -> Bool {
   digits.size == digit_count and digits.bytes.all(byte => byte is '0'..='9' | 'a'..='f')
 }
 
+pub fn is_spare_path(path: Str) -> Bool { is_spare(path.cut_last('/').1 else path) }
+
 pub fn new_name() -> SpareName { "{prefix}{Random.below(1 << 62).hex(digit_count)}{suffix}" }
 
 // The folders in which a spare name couldn't be removed, so that no more are made there. An

@@ -1,5 +1,6 @@
 // A stored file is an inode: one set of contents, with one or more names.
 import unix { Metadata }
+import ./spares { is_spare_path }
 
 // `seen` is what the scan saw. `names` are its paths in the tree, as the report gives them.
 //
@@ -9,6 +10,10 @@ pub data StoredFile { seen: Metadata, names: List<Text>, is_pinned: Bool = false
   where names.size > 0
 
 pub fn StoredFile.name(self) -> Str { @names[0] }
+
+// Whether the file has only spare names in the tree. Its first name tells, since a file that has a
+// real name loses its spare ones before any joining.
+pub fn StoredFile.is_leftover(self) -> Bool { is_spare_path(@name()) }
 
 // All the names of a stored file share these, so files can be joined only if they agree on them.
 pub data Traits { device: Int, size: Int, user: Int, group: Int, mode: Int }

@@ -30,7 +30,9 @@ fn file(
 fn order(files: [StoredFile]) -> List<Text> { best_first(files).map(each => each.names[0]) }
 
 test "each reason outweighs the ones after it" {
+  leftover = ".samefile-0123456789abcdef.spare"
   files = [
+    file(leftover, outside: 9, blocks: 0),
     file("new", year: 9),
     file("old", year: 1),
     file("linked", inside: 3, year: 10),
@@ -38,7 +40,7 @@ test "each reason outweighs the ones after it" {
     file("outside", outside: 1, blocks: 16, year: 12),
   ]
 
-  expect order(files) == ["outside", "sparse", "linked", "old", "new"]
+  expect order(files) == ["outside", "sparse", "linked", "old", "new", leftover]
 }
 
 test "ties, and times before 1970 or far in the future" {
