@@ -1076,6 +1076,42 @@ test "an excluded FOLDER is still refused if it overlaps, can't be opened or is 
   })
 }
 
+test "a file that gains the tree's first excluded name is left and reported" with scenarios {
+  with_tool(() => {
+    put_same(["t/x", "t/y"])
+    (result, _) = sim.pause_at_file_operation(
+      20,
+      1m,
+      () => run_command("--exclude live t"),
+      _ => on_disk(() => {
+        trees.wait_for_next_tick()
+        link("t/x", "t/live/x")
+      }),
+    )
+
+    expect (result.exit_code, result.stderr) == (1, "samefile: x: it changed during the run\n")
+    expect not are_joined("t/x", "t/y")
+  })
+}
+
+test "a pattern that never matches holds up no joining" with scenarios {
+  with_tool(() => {
+    put_same(["t/x", "t/y", "t/z"])
+    expect_report(
+      "--exclude live t",
+      """
+        group 1: size 5 bytes, freed 1,024 bytes (1.0 KiB)
+          keep  x
+          link  y
+          link  z
+        left out: 0 excluded, 0 too small, 0 too new, 0 linked elsewhere
+        total: 3 files examined, 1 group, 2 new links, freed 1,024 bytes (1.0 KiB)
+
+        """,
+    )
+  })
+}
+
 // It's tried at each file operation until an earlier group has been joined.
 test "a file that gains an excluded name before its turn gains no other, and loses none"
     with scenarios {
