@@ -131,6 +131,11 @@ fn run(options: Options) -> u8 {
     }
   }
 
+  // Any file could gain an excluded name, so with a pattern each is held to what the scan saw.
+  claim before join_tree(_, tree, _) {
+    options.exclude.is_empty() or every file in tree.files { file.is_pinned }
+  }
+
   // A refusal changes nothing.
   claim if fails { join_tree never called }
 

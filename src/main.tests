@@ -1116,12 +1116,13 @@ test "a pattern that never matches holds up no joining" with scenarios {
 test "a file that gains an excluded name before its turn gains no other, and loses none"
     with scenarios {
   with_tool(() => {
-    (file, is_moved) = (each("c", "d"), each(true, false))
+    (file, is_moved, has_live) = (each("c", "d"), each(true, false), each(true, false))
     var tried = 0
     for operation in 1..1000 {
       top = "t{operation}"
       on_disk(() => {
-        for name in ["a", "b", "live/x"] { put("{top}/{name}", "first") }
+        for name in ["a", "b"] { put("{top}/{name}", "first") }
+        if has_live { put("{top}/live/x", "first") }
         for name in ["c", "d"] {
           put("{top}/{name}", "second")
           link("{top}/{name}", "{top}/{name}2")
