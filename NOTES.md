@@ -83,8 +83,9 @@ The tree is all the folders that a run is given. Every rule holds across them.
   excluded. So is one that only matches inside an excluded folder. A name that two patterns match
   counts once, and meets both.
 - Once a run has excluded anything, it leaves out every file with more links than it found names for.
-  It also leaves and reports a file whose status changes at all between the scan and its turn, since
-  it may have gained an excluded name.
+- Any run with `--exclude`, even one that has excluded nothing, leaves and reports a file whose status
+  changes at all between the scan and its turn, since it may have gained an excluded name. The same
+  goes for one whose status changed during the scan, if it has links that the scan didn't find.
 - What a bind mount also shows under an excluded name is left out.
 - `--min-size` leaves out files shorter than SIZE bytes. `--older-than` leaves out those modified less
   than DAYS times 24 hours before the run began, so even 0 leaves out a file that's dated after that.

@@ -49,7 +49,8 @@ matched, and the root and a FOLDER whose last part is `.` or `..` have no name t
 `--exclude live` doesn't protect the FOLDER `live/sub` or `live/.`, or `.` when you're in live.
 
 Once a run has excluded anything, it also leaves out every file with links that it didn't find,
-since those may be excluded ones. With any of these options, a line comes before the total:
+since those may be excluded ones. And any run with `--exclude` leaves and reports a file that gains a
+link before its turn. With any of these options, a line comes before the total:
 
     left out: 2 excluded, 1,204 too small, 3 too new, 0 linked elsewhere
 

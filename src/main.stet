@@ -120,14 +120,12 @@ fn run(options: Options) -> u8 {
 
   // The joining is only given files that the options cover.
   claim before join_tree(_, tree, _) {
-    any Clock.now() returned began {
-      every file in tree.files {
-        Scope {
-          min_size: options.min_size.last(),
-          older_than: options.older_than.last(),
-          began,
-        }.covers(file, tree.left_out.excluded)
-      }
+    Clock.now.calls.first()?.result is some(began) and every file in tree.files {
+      Scope {
+        min_size: options.min_size.last(),
+        older_than: options.older_than.last(),
+        began,
+      }.covers(file, tree.left_out.excluded)
     }
   }
 

@@ -40,6 +40,8 @@ pub fn scan(tops: Tops, scope: Scope = Scope {}) -> Tree {
   inventory.exclusions.refuse_unmatched()
   var files = inventory.stored_files()
   left_out = scope.leave_out(edit files, inventory.exclusions.count)
+  scanned = Clock.now()
+  for edit file in files { scope.pin(edit file, scanned) }
   Tree { files, disks: inventory.disks, left_out }
 }
 

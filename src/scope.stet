@@ -92,7 +92,7 @@ pub spec fn Scope.covers(self, file: StoredFile, excluded: Int) -> Bool {
 // Removes the files that the run doesn't cover, and counts them. `excluded` is how many names were.
 pub fn Scope.leave_out(self, edit files: List<StoredFile>, excluded: Int) -> LeftOut {
   claim result.excluded == excluded
-  claim every file in files { @covers(file, excluded) and file.is_pinned == (excluded > 0) }
+  claim every file in files { @covers(file, excluded) }
 
   // No file is dropped without a reason, and each that's dropped is counted once.
   claim files.size == (old files).count(file => @covers(file, excluded))
@@ -106,6 +106,18 @@ pub fn Scope.leave_out(self, edit files: List<StoredFile>, excluded: Int) -> Lef
   }
 
   files.retain(file => @omission(file, excluded) is none)
-  for edit file in files { file.is_pinned = excluded > 0 }
   left_out
+}
+
+// Pins `file` if the run has a pattern. `scanned` is when the scan ended.
+pub fn Scope.pin(self, edit file: StoredFile, scanned: Moment) {
+  claim file.is_pinned == (@patterns.size > 0)
+
+  file.is_pinned = not @patterns.is_empty()
+
+  // An excluded name that's made where the scan has already been looks like any outside link, but
+  // for the time of the change.
+  file.has_late_link = file.is_pinned
+    and file.has_outside_link()
+    and FileTime.of(@began) < file.seen.changed <= FileTime.of(scanned)
 }

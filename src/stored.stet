@@ -5,9 +5,14 @@ import ./spares { is_spare_path }
 // `seen` is what the scan saw. `names` are its paths in the tree, as the report gives them.
 //
 // A file is pinned if it could gain an excluded name during the run. It's then only joined if its
-// status hasn't changed at all since the scan, as a new link or a rename changes it.
-pub data StoredFile { seen: Metadata, names: List<Text>, is_pinned: Bool = false }
-  where names.size > 0
+// status hasn't changed at all since the scan, as a new link or a rename changes it. It has a late
+// link if it may have gained such a name during the scan itself, and is then never joined.
+pub data StoredFile {
+  seen: Metadata,
+  names: List<Text>,
+  is_pinned: Bool = false,
+  has_late_link: Bool = false,
+} where names.size > 0
 
 pub fn StoredFile.name(self) -> Str { @names[0] }
 
