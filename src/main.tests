@@ -1322,11 +1322,14 @@ test "folders that are given one by one are covered just as they are by way of t
   })
 }
 
+// A kind of file system that can't be synced as a whole.
+const fuse = 0x6573_5546
+
 test "what's left out isn't opened even to be synced, on a disk that syncs a name at a time"
     with Fs, Disk, FileInfo, FileControl = FakeDisk.new(), Report = Printer.new() {
   for name in ["t/a", "t/b", "t/live/x"] { put(name, "same") }
   put("t/small", "x")
-  Fs.file_system = 0x6573_5546  // FUSE
+  Fs.file_system = fuse
   tops = trees.open_to_edit(["t"])
   live = Pattern.read("live") else panic("the pattern isn't empty")
   tree = scan.scan(tops, Scope { patterns: [live], min_size: ByteCount { bytes: 2 } })
@@ -1725,4 +1728,24 @@ test "whatever kills left behind, only real files survive, and only unmatched le
     expect result.stderr == kept.map(name => kept_line(name)).join("")
     expect result.exit_code == if kept.is_empty() { 0 } else { 1 }
   })
+}
+
+// FakeDisk doesn't enforce other users' modes, so the file is denied once it's been scanned.
+test "an unreadable file that's no candidate is no problem, and the new link is synced"
+    with Fs, Disk, FileInfo, FileControl = FakeDisk.new(), Report = Printer.new() {
+  for name in ["t/a", "t/b"] { put(name, "same") }
+  put("t/c", "private", mode: 0o600, user: 5)
+  if each(false, true) { Fs.file_system = fuse }
+  join_folders(["t"], () => { Fs.denied = ["t/c"] })
+  expect Report.problem never called
+  Disk.restart(0)
+  expect stat("t/a").is_same_file(stat("t/b"))
+}
+
+// Scans the folders, calls `meanwhile`, and joins what the scan found.
+fn join_folders(folders: [Text], meanwhile: fn()) {
+  tops = trees.open_to_edit(folders)
+  tree = scan.scan(tops)
+  meanwhile()
+  join_tree(tops, tree, is_dry_run: false)
 }
