@@ -30,14 +30,14 @@ spec fn is_temporary(name: [u8]) -> Bool {
   name.starts_with(".samefile-") and name.ends_with(".spare")
 }
 
-// Nothing else changes a file, so no file's bytes, owner or mode are ever written.
+// Nothing else changes a file, so no file's bytes, owner or mode are ever written. No tree is
+// synced name by name either, since that opens files which the run has no need to read.
 claim never uses files except [
   files.read,
   io.Folder.open_to_edit,
   io.Folder.lock,
   io.File.sync,
   io.Folder.sync_all,
-  io.Folder.sync_tree,
   FileControl.check_write_access_in,
   FileControl.link_in,
   FileControl.swap_in,

@@ -1749,3 +1749,54 @@ fn join_folders(folders: [Text], meanwhile: fn()) {
   meanwhile()
   join_tree(tops, tree, is_dry_run: false)
 }
+
+// What a project may hold. `scattered` is a copy in each of 40 folders, and `clutter` is 40 files
+// that have none.
+type Holding = one_copy | extra_spare | unreadable | scattered | clutter
+
+const projects: List<Text> = ["0", "1", "2", "mounted"]
+
+// Fills the projects in `top`, and syncs them. Returns the files that are to be unreadable.
+fn put_holdings(top: Str, plan: [(FolderNumber, Holding)]) -> List<Text> {
+  var unreadable = List<Text>()
+  for index, (number, holding) in plan.first_items(8) {
+    folder = "{top}/{projects[number]}"
+    match holding {
+      :one_copy => put("{folder}/{index}", "same")
+      :extra_spare => {
+        put("{folder}/{index}", "")
+        link("{folder}/{index}", "{folder}/spare{index}/{leftover_name}")
+      }
+      :unreadable => {
+        put("{folder}/{index}", "private".repeat(index + 1), mode: 0o600, user: 5)
+        unreadable.push("{folder}/{index}")
+      }
+      :scattered => for at in 0..40 { put("{folder}/{index}/{at}/x", "same") }
+      :clutter => for at in 0..40 { put("{folder}/{index}/{at}", "{index} {at}") }
+    }
+  }
+
+  for project in projects { io.sync_tree(system.any_path("{top}/{project}")) }
+  unreadable
+}
+
+fn inodes_in_tree() -> List<(Text, Int)> { statuses_in_tree().map(each => (each.0, each.1)) }
+
+test "on any tree, a power failure undoes nothing that a run did, and nothing is wrongly blamed" (
+  plan: List<(FolderNumber, Holding)>,
+  is_one_by_one: Bool,
+  is_fuse: Bool,
+) with Fs, Disk, FileInfo, FileControl = FakeDisk.new(), Report = Printer.new() {
+  for project in projects { io.make_folders("t/{project}") }
+  Fs.mount("t/mounted")
+  unreadable = put_holdings("t", plan)
+  if is_fuse { Fs.file_system = fuse }
+  folders: List<Text> = if is_one_by_one { projects.map(each => "t/{each}") } else { ["t"] }
+  join_folders(folders, () => { Fs.denied = unreadable })
+  expect Report.problem never called
+
+  Fs.denied = []
+  done = inodes_in_tree()
+  Disk.restart(0)
+  expect inodes_in_tree() == done
+}
