@@ -1800,3 +1800,27 @@ test "on any tree, a power failure undoes nothing that a run did, and nothing is
   Disk.restart(0)
   expect inodes_in_tree() == done
 }
+
+// Joins the folders, and returns how many times that synced a whole disk, and a file or a folder.
+// Beside a busy writer, each of those is a long wait.
+fn count_syncs(folders: [Text]) -> (Int, Int) {
+  (disks, names) = syncs_so_far()
+  join_folders(folders, () => {})
+  (syncs_so_far().0 - disks, syncs_so_far().1 - names)
+}
+
+fn syncs_so_far() -> (Int, Int) {
+  (FileControl.sync_filesystem.calls.size, Disk.sync.calls.size + Disk.sync_yielding.calls.size)
+}
+
+test "many FOLDERs don't cost a sync each"
+    with Fs, Disk, FileInfo, FileControl = FakeDisk.new(), Report = Printer.new() {
+  has_copies = each(false, true)
+  folders = List.filled_by(100, index => "p/{index}")
+  for folder in folders {
+    put("{folder}/x", if has_copies { "same" } else { folder })
+  }
+
+  // With copies, it syncs the survivor and then the disk.
+  expect count_syncs(folders) == if has_copies { (1, 1) } else { (0, 0) }
+}
