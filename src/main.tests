@@ -1824,3 +1824,18 @@ test "many FOLDERs don't cost a sync each"
   // With copies, it syncs the survivor and then the disk.
   expect count_syncs(folders) == if has_copies { (1, 1) } else { (0, 0) }
 }
+
+test "on any tree, a run syncs as often however its folders are given, and no disk twice" (
+  plan: List<(FolderNumber, Holding)>,
+  is_fuse: Bool,
+) with Fs, Disk, FileInfo, FileControl = FakeDisk.new(), Report = Printer.new() {
+  for top in ["whole", "parts"] {
+    for project in projects { io.make_folders("./{top}/{project}") }
+    Fs.mount("{top}/mounted")
+    _ = put_holdings(top, plan)
+  }
+
+  if is_fuse { Fs.file_system = fuse }
+  counts = count_syncs(projects.map(project => "parts/{project}"))
+  expect counts == count_syncs(["whole"]) and counts.0 <= 2
+}
