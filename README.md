@@ -76,6 +76,8 @@ ends, or when Ctrl-C stops it.
 4. It links the survivor to a temporary name, swaps that with the copy's name in one atomic step,
    and removes the temporary name. If the copy changed at the last moment, it swaps them back.
 5. If the file system refuses more links, the next best survivor starts a new group.
+6. It syncs the folders of the files it examined. If a disk has more than 32 of those, in all the
+   FOLDERs together, it syncs that disk once in their place.
 
 Here, 400,000 small files with 227,000 copies took about 70 s and 320 MB of memory.
 
@@ -142,6 +144,8 @@ that a run is refused when it should be, and that the joining keeps to the files
   trees.
 - That a folder which won't give up a temporary name gets just one for each owner, on reruns too.
 - That a finished run's links survive a power failure, on every disk and in every folder of the tree.
+- That a run syncs as often however its folders are given, and that a file which can't be read is no
+  problem unless it may be a copy.
 - Reading the options, matching patterns, finding overlaps, and the reason that a file is counted
   under.
 - That the joining keeps to the files that it's handed, so that one which is left out or has an

@@ -37,7 +37,8 @@ claim never uses files except [
   io.Folder.open_to_edit,
   io.Folder.lock,
   io.File.sync,
-  io.Folder.sync_all,
+  io.Folder.sync,
+  FileControl.sync_filesystem,
   FileControl.check_write_access_in,
   FileControl.link_in,
   FileControl.swap_in,
@@ -84,7 +85,7 @@ const grace = 30s
 
 fn join_tree(tops: Tops, take tree: scan.Tree, is_dry_run: Bool) {
   var stuck = StuckFolders.new()
-  to_sync = syncing.Plan.of(tops, tree)
+  to_sync = syncing.Plan.of(tree.files)
   extra_spares = leftovers.take_extra(edit tree.files)
   if not is_dry_run { leftovers.remove(tops, extra_spares, edit stuck) }
 
@@ -96,7 +97,7 @@ fn join_tree(tops: Tops, take tree: scan.Tree, is_dry_run: Bool) {
 
   if is_dry_run or tasks.is_canceled() { return }
   leftovers.remove(tops, other_spares, edit stuck)
-  to_sync.sync(tops)
+  to_sync.sync(tops, tree.folders)
 }
 
 // Keeps a second run out of the same folder. It's a courtesy: each step checks what it acts on, so

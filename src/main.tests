@@ -1821,8 +1821,8 @@ test "many FOLDERs don't cost a sync each"
     put("{folder}/x", if has_copies { "same" } else { folder })
   }
 
-  // With copies, it syncs the survivor and then the disk.
-  expect count_syncs(folders) == if has_copies { (1, 1) } else { (0, 0) }
+  // It syncs the disk, and any survivor.
+  expect count_syncs(folders) == (1, if has_copies { 1 } else { 0 })
 }
 
 test "on any tree, a run syncs as often however its folders are given, and no disk twice" (

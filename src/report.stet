@@ -4,7 +4,7 @@ import system { FsError }
 import ./scope { LeftOut }
 import ./summary { Summary }
 
-// Why a name was left as it was.
+// Why a name was left as it was, or its change may not last.
 pub type Reason =
   | failed(FsError)
   | changed
@@ -13,6 +13,7 @@ pub type Reason =
   | spare_left(Text)
   | stuck_folder
   | unmatched_spare
+  | unsynced_disk(FsError)
 
 // `name` is the path in the tree of the file that is at fault.
 pub data Problem { name: Text, reason: Reason }
@@ -84,8 +85,8 @@ pub Printer is Report {
   }
 
   fn problem(edit self, name: Str, reason: Reason) {
-    // A signal cut a read short. That's no fault of the file's, and the totals mention it.
-    if reason == :failed(:canceled) { return }
+    // A signal cut the call short. That's no fault of the file's, and the totals mention it.
+    if reason is :failed(:canceled) | :unsynced_disk(:canceled) { return }
     @problems += 1
     Log.line("samefile: {system.unquoted_line("{printable(name)}: {explain(reason)}")}")
   }
@@ -147,6 +148,7 @@ fn explain(reason: Reason) -> Text {
     :spare_left(spare) => "the temporary name {spare} is still in its folder"
     :stuck_folder => "its folder won't let a temporary name be removed, so no more are made there"
     :unmatched_spare => "an earlier run left this, and it was kept because it has no other name"
+    :unsynced_disk(cause) => "the disk that it's on couldn't be synced: {cause}"
   }
 }
 

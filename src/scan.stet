@@ -9,9 +9,10 @@ import ./scope { LeftOut, Scope }
 import ./stored { StoredFile }
 import ./tops { Overlap, Top, Tops }
 
-// `files` are in the order of their first names. `disks` has the first folder found on each disk
-// below each top.
-pub data Tree { files: List<StoredFile>, disks: List<Text>, left_out: LeftOut }
+// `files` are in the order of their first names. `folders` are those that the scan entered.
+pub data Tree { files: List<StoredFile>, folders: List<ScannedFolder>, left_out: LeftOut }
+
+pub data ScannedFolder { path: Text, device: Int }
 
 type Inventory {
   exclusions: Exclusions = Exclusions.new([]),
@@ -19,8 +20,6 @@ type Inventory {
   folders: Map<(Int, Int), Text> = Map(),
   excluded: Set<(Int, Int)> = Set(),
   top_paths: Map<(Int, Int), Text> = Map(),
-  disks: List<Text> = [],
-  devices: Set<Int> = Set(),  // those that the current top has shown
 }
 
 // Finds the regular files below `tops` that `scope` covers. It follows no symbolic link, and
@@ -42,7 +41,8 @@ pub fn scan(tops: Tops, scope: Scope = Scope {}) -> Tree {
   left_out = scope.leave_out(edit files, inventory.exclusions.count)
   scanned = Clock.now()
   for edit file in files { scope.pin(edit file, scanned) }
-  Tree { files, disks: inventory.disks, left_out }
+  folders = inventory.folders.map((id, path) => ScannedFolder { path, device: id.0 })
+  Tree { files, folders, left_out }
 }
 
 fn id_of(seen: Metadata) -> (Int, Int) { (seen.device, seen.inode) }
@@ -62,7 +62,6 @@ fn Inventory.refuse_other_top(self, current: Str, seen: Metadata) {
 fn Inventory.add_top(edit self, top: Top) {
   if top.name is some(name) and @exclusions.meet_top(name) { return }
 
-  @devices.clear()
   _ = @add(top.path(), file_details.metadata_of(top.folder))
   file_trees.walk_in(top.folder, entry => {
     below = system.decode_file_name(entry.relative_path)
@@ -97,7 +96,6 @@ fn Inventory.add(edit self, name: Str, seen: Metadata) -> file_trees.WalkAction 
   // A bind mount can show one folder twice. Counting its names twice would hide outside links.
   if seen.kind == :folder and not @folders.has(id) and not @excluded.has(id) {
     @folders[id] = name
-    if @devices.add(seen.device) { @disks.push(name) }
     return :enter
   }
 

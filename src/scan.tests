@@ -44,7 +44,8 @@ test "a folder that is mounted twice is entered once" {
 test "each disk in the tree is found" {
   put("t/mounted/sub/a", "x")
   Fs.mount("t/mounted")
-  expect scan(trees.open_to_read(["t"])).disks == ["", "mounted"]
+  disks = scan(trees.open_to_read(["t"])).folders.group_by(folder => folder.device).values()
+  expect disks.map(disk => disk.map(folder => folder.path)) == [[""], ["mounted", "mounted/sub"]]
 }
 
 test "files on two disks aren't taken for one because they have the same inode number" {
@@ -62,7 +63,7 @@ test "several folders make one tree, in the order given" {
   link("t/a/x", "t/b/z")
   tree = scan(trees.open_to_read(["t/b/", "t/a"]))
   expect tree.files.map(file => file.names) == [["t/b/y"], ["t/b/z", "t/a/x"]]
-  expect tree.disks == ["t/b", "t/a"]
+  expect tree.folders.map(folder => folder.path) == ["t/b", "t/a"]
 }
 
 test "a top that a mount shows a second time is an overlap" {

@@ -1,4 +1,5 @@
 // A spare name holds a file for the instant that it takes to replace a real name.
+import ./tops { folder_of }
 
 const prefix = ".samefile-"
 const suffix = ".spare"
@@ -30,8 +31,6 @@ pub fn StuckFolders.add(edit self, path: Str, owner: Int) {
 pub fn StuckFolders.has(self, path: Str, owner: Int) -> Bool {
   @entries.has((folder_of(path), owner))
 }
-
-fn folder_of(path: Str) -> Text { path[..path.find_last('/') else 0] }
 
 expect is_spare(new_name())
 expect not is_spare(each("", ".samefile-.spare", ".samefile-my-own-long-name.spare", "a.spare"))

@@ -1,28 +1,71 @@
 // Makes a run's changes durable. Until then, a power failure could bring back the copies that were
-// reported as freed.
+// reported as freed. A run only changes names, so no file has to be opened for this.
+import io
+import system { FsError }
+import unix { FileControl }
 import ./report { Report }
-import ./scan { Tree }
-import ./tops { Tops }
+import ./scan { ScannedFolder }
+import ./stored { StoredFile }
+import ./tops { Tops, folder_of }
 
-// The folders that a run may change, by their top's prefix and their disk.
-pub type Plan { folders: Map<(Text, Int), Set<Text>> }
+// Beside a busy writer, each sync is a long wait. So beyond this many folders on one disk,
+// whichever tops they're in, the whole disk is synced at once.
+const most_single_syncs = 32
 
-pub fn Plan.of(tops: Tops, tree: Tree) -> Plan {
-  var folders = Map<(Text, Int), Set<Text>>()
-  for file in tree.files {
-    for name in file.names {
-      (top, below) = tops.locate(name)
-      _ = folders.get_or_insert((top.prefix, file.seen.device), Set())
-        .add(below[..below.find_last('/') else 0])
-    }
+// The paths of the folders that a run may change. They're synced even if it doesn't, since an
+// earlier run may have changed them and been killed.
+pub type Plan { paths: Set<Text> }
+
+pub fn Plan.of(files: [StoredFile]) -> Plan {
+  var paths = Set<Text>()
+  for file in files {
+    for name in file.names { _ = paths.add(folder_of(name)) }
   }
 
-  Plan { folders }
+  Plan { paths }
 }
 
-pub fn Plan.sync(self, tops: Tops) {
-  for (prefix, _), folders in @folders {
-    (top, _) = tops.locate(prefix)
-    top.folder.sync_all(folders.keys()) catch e { Report.problem(top.path(), :failed(e.reason)) }
+pub fn Plan.sync(self, tops: Tops, folders: [ScannedFolder]) {
+  for _, on_disk in folders.group_by(folder => folder.device) {
+    planned = on_disk.filter(folder => @paths.has(folder.path))
+    if planned.size > most_single_syncs and sync_disk(tops, on_disk) { continue }
+    for folder in planned {
+      with_open(tops, folder, opened => opened.sync()) catch e {
+        Report.problem(folder.path, :failed(e.reason))
+      }
+    }
   }
+}
+
+// Syncs the disk that holds `folders`, and reports it if that fails. Returns false if there's no
+// way to ask for that, as on FUSE.
+fn sync_disk(tops: Tops, folders: [ScannedFolder]) -> Bool {
+  for folder in folders {
+    answer = with_open(tops, folder, opened => FileControl.sync_filesystem(opened.handle)) catch _ {
+      continue
+    }
+
+    cause: FsError = match answer {
+      :done => return true
+      :failed(:invalid | :unsupported | :busy) => return false
+      :failed(failure) => failure
+      :canceled => :canceled
+      :timed_out => :busy
+      :malformed => :other
+    }
+
+    Report.problem(folder.path, :unsynced_disk(cause))
+    return true
+  }
+
+  false
+}
+
+fn with_open<R: Owned>(
+  tops: Tops,
+  folder: ScannedFolder,
+  use: fn(io.Folder) -> R fails io.Error,
+) -> R {
+  (top, below) = tops.locate(folder.path)
+  if below == "" { use(top.folder) } else { use(top.folder.subfolder(below)) }
 }

@@ -79,6 +79,9 @@ fn label_of(typed: Str) -> Text {
   if path == "" { "/" } else { path }
 }
 
+// The path of the folder that holds the name at `path`.
+pub fn folder_of(path: Str) -> Text { path[..path.find_last('/') else 0] }
+
 // Returns the top that `path` is in, and the rest of the path, which is empty for the top itself.
 pub fn Tops.locate(self, path: Str) -> (read Top, Str) {
   index = @prefixes.index_of(path)
