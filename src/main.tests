@@ -1839,3 +1839,24 @@ test "on any tree, a run syncs as often however its folders are given, and no di
   counts = count_syncs(projects.map(project => "parts/{project}"))
   expect counts == count_syncs(["whole"]) and counts.0 <= 2
 }
+
+test "changes in a folder that's moved during a run are synced, or else that's reported"
+    with scenarios {
+  with_tool(() => {
+    (is_replaced, is_fuse) = (each(false, true), each(false, true))
+    if is_fuse {
+      main_host().edit_disk(disk => { disk.file_system = fuse })
+    }
+
+    put_same(["t/sub/a", "t/sub/b"])
+    result = run_interrupted(() => on_disk(() => {
+      io.rename("t/sub", "t/moved")
+      if is_replaced { io.make_folders("t/sub") }
+    })) else return
+
+    done = on_disk(inodes_in_tree)
+    main_host().edit_disk(disk => disk.restart(0))
+    expect on_disk(inodes_in_tree) == done
+      or (is_fuse and result.exit_code == 1 and result.stderr.contains("samefile: sub: "))
+  })
+}
