@@ -52,7 +52,8 @@ The tree is all the folders that a run is given. Every rule holds across them.
 - Once a temporary name can't be removed, as in an append-only folder or beside another user's file in a
   sticky one, that owner's other copies in the folder are left and reported.
 - A rerun also syncs the links that an earlier run made. If a whole disk can't be synced, that's one
-  problem, under the name of the first folder that the scan met there.
+  problem, under the name of the first folder that the scan met there. A folder that was moved during
+  the run is synced with its whole disk, or is reported where that can't be done, as on FUSE.
 - A real run is refused if another holds one of the very folders that it's given.
 - The report leaves out a group that gained no name. Its paths are relative to the folder, or with
   several start with their folder as typed, less trailing slashes. They show control characters and

@@ -1860,3 +1860,19 @@ test "changes in a folder that's moved during a run are synced, or else that's r
       or (is_fuse and result.exit_code == 1 and result.stderr.contains("samefile: sub: "))
   })
 }
+
+test "a sync that fails is blamed on the folder or the disk that refused it"
+    with Fs, Disk, FileInfo, FileControl = FakeDisk.new(), Report = Printer.new() {
+  (count, blamed) =
+    each((2, ("0", report.Reason.failed(:other))), (40, ("", :unsynced_disk(:other))))
+  for index in 0..count { put("t/{index}/x", "{index}") }
+  join_folders(["t"], () => { Fs.failing_syncs = 1 })
+  expect Report.problem.calls.map(call => (call.args.name[..], call.args.reason)) == [blamed]
+}
+
+test "a disk that can't sync folders is no problem"
+    with Fs, Disk, FileInfo, FileControl = FakeDisk.new(), Report = Printer.new() {
+  put_pair()
+  join_folders(["t"], () => { Fs.can_sync_folders = false })
+  expect Report.problem never called
+}

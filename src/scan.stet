@@ -12,7 +12,7 @@ import ./tops { Overlap, Top, Tops }
 // `files` are in the order of their first names. `folders` are those that the scan entered.
 pub data Tree { files: List<StoredFile>, folders: List<ScannedFolder>, left_out: LeftOut }
 
-pub data ScannedFolder { path: Text, device: Int }
+pub data ScannedFolder { path: Text, device: Int, inode: Int }
 
 type Inventory {
   exclusions: Exclusions = Exclusions.new([]),
@@ -41,7 +41,7 @@ pub fn scan(tops: Tops, scope: Scope = Scope {}) -> Tree {
   left_out = scope.leave_out(edit files, inventory.exclusions.count)
   scanned = Clock.now()
   for edit file in files { scope.pin(edit file, scanned) }
-  folders = inventory.folders.map((id, path) => ScannedFolder { path, device: id.0 })
+  folders = inventory.folders.map(((device, inode), path) => ScannedFolder { path, device, inode })
   Tree { files, folders, left_out }
 }
 

@@ -1,5 +1,6 @@
 // Makes a run's changes durable. Until then, a power failure could bring back the copies that were
 // reported as freed. A run only changes names, so no file has to be opened for this.
+import file_details
 import io
 import system { FsError }
 import unix { FileControl }
@@ -30,11 +31,20 @@ pub fn Plan.sync(self, tops: Tops, folders: [ScannedFolder]) {
     planned = on_disk.filter(folder => @paths.has(folder.path))
     if planned.size > most_single_syncs and sync_disk(tops, on_disk) { continue }
     for folder in planned {
-      with_open(tops, folder, opened => opened.sync()) catch e {
+      sync_folder(tops, folder) catch e {
+        // A folder that has been moved can still be synced with its disk.
+        if sync_disk(tops, on_disk) { break }
         Report.problem(folder.path, :failed(e.reason))
       }
     }
   }
+}
+
+// Syncs `folder`, and reports it if that fails. Fails if the folder can't be reached.
+fn sync_folder(tops: Tops, folder: ScannedFolder) {
+  with_open(tops, folder, opened => {
+    opened.sync() catch e { Report.problem(folder.path, :failed(e.reason)) }
+  })
 }
 
 // Syncs the disk that holds `folders`, and reports it if that fails. Returns false if there's no
@@ -61,11 +71,17 @@ fn sync_disk(tops: Tops, folders: [ScannedFolder]) -> Bool {
   false
 }
 
+// Fails unless the folder that the scan entered is still at its path.
 fn with_open<R: Owned>(
   tops: Tops,
   folder: ScannedFolder,
   use: fn(io.Folder) -> R fails io.Error,
 ) -> R {
   (top, below) = tops.locate(folder.path)
-  if below == "" { use(top.folder) } else { use(top.folder.subfolder(below)) }
+  if below == "" { return use(top.folder) }
+
+  opened = top.folder.subfolder(below)
+  now = file_details.metadata_of(opened)
+  if (now.device, now.inode) != (folder.device, folder.inode) { fail opened.error("", :changed) }
+  use(opened)
 }
