@@ -473,6 +473,29 @@ test "runs on a folder and on its subfolder at once lose nothing" with scenarios
   })
 }
 
+// What another run does to the large pair. To replace both of their names between two of this run's
+// calls, it has to have scanned earlier, so that's acted out.
+type Rival = removes_leftover | replaces_names
+
+test "another run doesn't get a folder blamed, or hold up the other copies in it" with scenarios {
+  with_tool(() => {
+    on_disk(() => {
+      for name in ["a", "b"] { put("t/s/{name}", "large") }
+      for name in ["c", "d"] { put("t/s/{name}", "x") }
+      link("t/s/a", "t/s/{leftover_name}")
+    })
+
+    rival = each(Rival.all)
+    result = run_interrupted(() => match rival {
+      :removes_leftover => { _ = run_command("--min-size 2 t/s") }
+      :replaces_names => on_disk(() => for name in ["a", "b"] { put("t/s/{name}", "large") })
+    }) else return
+
+    expect not result.stderr.contains("won't let") and are_joined("t/s/c", "t/s/d")
+    for path in on_disk(spare_paths) { expect result.stderr.contains(path.trim_prefix("t/s/")) }
+  })
+}
+
 test "a signal leaves no spare name, and a report of what was done" with scenarios {
   with_tool(() => {
     on_disk(put_copies)
