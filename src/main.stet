@@ -11,6 +11,7 @@ import ./candidates
 import ./groups
 import ./leftovers
 import ./patterns { Pattern }
+import ./places { Place }
 import ./relink
 import ./report { Printer, Report }
 import ./scan
@@ -58,6 +59,16 @@ spec fn is_real(path: Str) -> Bool { not spares.is_spare(path.cut_last('/').1 el
 
 // These two prove that a removal loses no file.
 claim never uses FileControl.remove_in except [relink.relink, relink.remove_if_extra]
+
+// A folder is given up on only if the latest removal was in that folder and failed, and not just
+// because the name had already gone.
+claim before StuckFolders.add(_, path) {
+  last FileControl.remove_in(folder) returned :failed(cause)
+    and cause != :missing
+    and any Place.find(_, asked) returned place {
+      asked == path and place.folder().handle == folder
+    }
+}
 
 // Joins identical files as hard links, and reports the space that is freed.
 data Options {
