@@ -50,7 +50,9 @@ The tree is all the folders that a run is given. Every rule holds across them.
   it. Otherwise it's joined to an identical real file, listed as a `link` and removed. If there's none,
   it keeps one name, and a real run reports it.
 - Once a temporary name can't be removed, as in an append-only folder or beside another user's file in a
-  sticky one, that owner's other copies in the folder are left and reported.
+  sticky one, that owner's other copies in the folder are left and reported. That takes a removal that
+  was tried and failed. A name that stays for another reason is reported, and the other copies are
+  still tried. A leftover that another run removes first is no problem.
 - A rerun also syncs the links that an earlier run made. If a whole disk can't be synced, that's one
   problem, under the name of the first folder that the scan met there. A folder that was moved during
   the run is synced with its whole disk, or is reported where that can't be done, as on FUSE.

@@ -105,6 +105,9 @@ time.
   time has moved since they were last compared.
 - A temporary name is removed only if its file was last seen to have another name, or is the compared
   copy that has just been replaced.
+- A folder is only marked as one that keeps temporary names after a removal there has failed, for
+  another reason than that the name had gone. That no other folder's copies are skipped for it is only
+  tested.
 - The survivor is synced to the disk before the first name in its group is replaced.
 - A dry run links, swaps, renames, removes and locks nothing, however many folders it has. It does
   ask the system about open writers, which takes a lease (see below).

@@ -173,9 +173,13 @@ fn move_names(
     } catch failure {
       match failure {
         relink.LinkLimit(_) => group.is_full = true
+        relink.Stuck(refusal) => {
+          Report.problem(name, refusal.reason)
+          stuck.add(name, file.seen.user)
+          continue
+        }
         Problem(problem) => {
           Report.problem(problem.name, problem.reason)
-          if problem.reason is :spare_left(_) { stuck.add(name, file.seen.user) }
           if not is_about(problem, survivor) {
             // If the copy itself has changed, its other names stay with it too.
             if problem.reason is :changed | :being_written { break } else { continue }

@@ -6,7 +6,7 @@
 import unix { Metadata }
 import ./places { Place }
 import ./relink
-import ./report { Report }
+import ./report { Problem, Report }
 import ./spares { SpareName, StuckFolders, is_spare_path }
 import ./stored { StoredFile }
 import ./tops { Tops }
@@ -52,9 +52,14 @@ pub fn remove(tops: Tops, leftovers: [Leftover], edit stuck: StuckFolders) {
       place = Place.find(tops, leftover.path)
       spare = SpareName.of(place.name) else panic("a leftover has a spare name")
       if not relink.remove_if_extra(place, spare) { Report.problem(place.path, :unmatched_spare) }
-    } catch problem {
-      Report.problem(problem.name, problem.reason)
-      stuck.add(leftover.path, leftover.owner)
+    } catch failure {
+      match failure {
+        Problem(problem) => Report.problem(problem.name, problem.reason)
+        relink.Stuck(refusal) => {
+          Report.problem(leftover.path, refusal.reason)
+          stuck.add(leftover.path, leftover.owner)
+        }
+      }
     }
   }
 }

@@ -6,6 +6,7 @@ import system { raw_name_bytes }
 import unix { FileControl, FileInfo, Metadata }
 import ./compare { Match, Opened }
 import ./places { Place }
+import ./report { Problem, Reason }
 import ./spares { SpareName }
 import ./stored { is_still, is_unchanged }
 
@@ -13,6 +14,9 @@ const too_many_links = 31  // EMLINK
 
 // The survivor has as many links as its file system allows.
 pub data LinkLimit {}
+
+// Removing a spare name was tried and failed, so it's still in its folder.
+pub data Stuck { reason: Reason }
 
 // Makes `target` a name of the survivor, if it still leads to the file that was `compared`.
 // Returns that file's metadata from just before it lost this link.
@@ -86,10 +90,20 @@ pub fn relink(survivor: Opened, target: Place, compared: Metadata, matched: Matc
 
   spare = spares.new_name()
   link_to_spare(survivor, target, spare, matched)
-  switch(survivor, target, spare, compared, matched) catch problem {
+  switch(survivor, target, spare, compared, matched) catch failure {
+    left = Reason.spare_left(spare)
+
     // This leaves a spare name that's a file's only one, as it is if a swap couldn't be undone.
-    was_removed = remove_if_extra(target, spare) catch _ { false }
-    fail if was_removed { problem } else { target.problem(:spare_left(spare)) }
+    was_removed = remove_if_extra(target, spare) catch later {
+      if later is Stuck(_) { fail Stuck { reason: left } }
+      false
+    }
+
+    match failure {
+      Problem(problem) => fail if was_removed { problem } else { target.problem(left) }
+      Stuck(refusal) if was_removed => fail target.problem(refusal.reason)
+      Stuck(_) => fail Stuck { reason: left }
+    }
   }
 }
 
@@ -188,12 +202,16 @@ pub fn remove_if_extra(place: Place, spare: SpareName) -> Bool {
 
   file = place.stat(spare) else return true
   if file.kind == :folder or file.links < 2 { return false }
-  remove_spare(place, spare)
+
+  // Another run may remove it first.
+  remove_spare(place, spare) catch Problem { reason: :failed(:missing), .. } {}
   true
 }
 
 fn remove_spare(place: Place, spare: SpareName) {
-  if FileControl.remove_in(place.folder().handle, spare) is :failed(cause) {
-    fail place.failure(cause)
+  match FileControl.remove_in(place.folder().handle, spare) {
+    :done => {}
+    :failed(:missing) => fail place.failure(:missing)
+    :failed(cause) => fail Stuck { reason: :failed(cause) }
   }
 }

@@ -2,7 +2,6 @@ import file_details
 import io
 import system { FakeDisk }
 import unix { FileInfo }
-import ./report { Problem }
 import ./stored { StoredFile }
 import ./trees { link, put, stat }
 
@@ -157,10 +156,19 @@ test "a refused link is blamed on the survivor otherwise" {
 }
 
 test "a spare name that can't be removed is reported" {
-  expect relink_b(() => FileControl.remove_in.answer_next(:failed(:other))) fails Problem {
-    name: "sub/b",
+  expect relink_b(() => FileControl.remove_in.answer_next(:failed(:other))) fails Stuck {
     reason: :spare_left(_),
   }
 
   expect io.read_text("t/sub/b") == "x"
+}
+
+test "a spare name that goes at the second try doesn't count against its folder" {
+  FileControl.remove_in.answer_next(:failed(:other))
+  expect relink_b(() => link("t/sub/b", "outside")) fails Problem {
+    name: "sub/b",
+    reason: :failed(:other),
+  }
+
+  expect io.list_names("t/sub") == ["b"]
 }
