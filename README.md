@@ -20,9 +20,9 @@ On ext4, that prints:
       link  2020/data.txt
     total: 2 files examined, 1 group, 1 new link, freed 589,824 bytes (576.0 KiB)
 
-It exits with 0 if all went well, 1 if it had to leave some files (each is named on standard error),
-and 2 if it refused to start, in which case it changed nothing. Ctrl-C stops it between two names.
-It's safe to run again at any time.
+It exits with 0 if all went well, 1 if it had to leave some files or couldn't sync (each problem is
+named on standard error), and 2 if it refused to start, in which case it changed nothing. Ctrl-C stops
+it between two names. It's safe to run again at any time.
 
 ## Choosing what a run covers
     samefile --exclude '202?/live' --exclude .git --min-size 4K --older-than 365 projects archive
@@ -50,7 +50,8 @@ matched, and the root and a FOLDER whose last part is `.` or `..` have no name t
 
 Once a run has excluded anything, it also leaves out every file with links that it didn't find,
 since those may be excluded ones. And any run with `--exclude` leaves and reports a file that gains a
-link before its turn. With any of these options, a line comes before the total:
+link before its turn, within the limits under "What it can't see". With any of these options, a line
+comes before the total:
 
     left out: 2 excluded, 1,204 too small, 3 too new, 0 linked elsewhere
 
@@ -127,6 +128,7 @@ time.
 - No file is picked for joining if the scan saw it as too small for `--min-size` or too new for
   `--older-than`. Once the scan has counted an excluded name, no file is picked that has links which
   it didn't find. These three checks drop no other file, and count each that they drop once.
+- With `--exclude`, every file that's picked is marked to have its change time checked at its turn.
 - A run that's refused over its folders or its patterns hasn't begun to join.
 
 The rest of `--exclude` is only tested: that a matching name is noticed, counted and left out. So is
@@ -146,7 +148,8 @@ that a run is refused when it should be, and that the joining keeps to the files
 - That what a killed run left is removed, joined or kept as it should be. This is tried on generated
   trees.
 - That a folder which won't give up a temporary name gets just one for each owner, on reruns too.
-- That a finished run's links survive a power failure, on every disk and in every folder of the tree.
+- That a finished run's links survive a power failure, on every disk and in every folder of the tree,
+  even one that was moved during the run, unless it reported that it couldn't sync them.
 - That a run syncs as often however its folders are given, and that a file which can't be read is no
   problem unless it may be a copy.
 - Reading the options, matching patterns, finding overlaps, and the reason that a file is counted
@@ -183,7 +186,9 @@ the arguments name. It can't tell a folder from an option's value, so it allows 
   later one does.
 - A file that gains an excluded name during a run is left and reported, but only if that comes before
   its turn to be compared or to survive, and it had no leftover temporary name. Otherwise it may
-  still be joined, and the excluded name keeps its bytes.
+  still be joined, and the excluded name keeps its bytes. If nothing else was excluded, one that's made
+  during the scan is told from an outside link by its change time, so the disk's clock has to agree
+  with this machine's.
 - A bind mount can hide an excluded name or an overlap, if either end of it lies inside a folder
   that the scan doesn't enter, such as an excluded FOLDER.
 - Nothing says beforehand that a folder is append-only, so the first temporary name there stays
