@@ -97,6 +97,7 @@ time.
   means the same owner, group and mode, the same extended attributes as far as the system lists them,
   and the same bytes if neither file changed while it was read.
 - A name is only joined to a file that the run opened by a real name, and not a temporary one.
+  Telling those two kinds of name apart is only tested.
 - A comparison counts only if both files are the ones that the scan saw, and neither one's change
   time moved while it was read.
 - Before a name is replaced, the program checks that it still leads to the compared copy, and that
