@@ -17,8 +17,9 @@ Silent is Report {
 
 with Fs, Disk, FileInfo, FileControl = FakeDisk.new(), Report = Silent {}
 
-// Scans t, calls `meanwhile`, and joins what the scan found.
-fn join_tree(meanwhile: fn() fails io.Error) {
+// Finds the sets of candidates in t, calls `meanwhile`, and joins each set. That's only the middle
+// of a run: no leftover is removed, and no folder is synced at the end.
+fn join_sets(meanwhile: fn() fails io.Error) {
   tops = trees.open_to_edit(["t"])
   sets = candidates.narrow(tops, scan.scan(tops).files)
   meanwhile()
@@ -40,7 +41,7 @@ test "files that differ only outside their samples get groups of their own" {
   for name in ["t/a", "t/d"] { put(name, marked(50_000, 9000)) }
   for name in ["t/b", "t/e", "t/f"] { put(name, marked(50_000, 9001)) }
   put("t/c", marked(50_000, 9002))
-  join_tree(() => {})
+  join_sets(() => {})
   expect groups_reported() == ["a < d", "b < f e"]
 }
 
@@ -50,7 +51,7 @@ test "of two copies with outside links, neither counts as freed" {
     link("t/{name}", "backup/{name}")
   }
 
-  join_tree(() => {})
+  join_sets(() => {})
   expect Report.group.calls[0].args.group.joined == [Joined { names: ["b"], freed: none }]
 }
 
@@ -58,14 +59,14 @@ test "a file that changes or vanishes after the scan doesn't hold up the others"
   for name in ["t/a", "t/b", "t/c"] { put(name, "x") }
   (name, expected) = each(("a", "b < c"), ("b", "a < c"), ("c", "a < b"))
   is_removed = each(true, false)
-  join_tree(() => if is_removed { io.remove("t/{name}") } else { put("t/{name}", "y") })
+  join_sets(() => if is_removed { io.remove("t/{name}") } else { put("t/{name}", "y") })
   expect groups_reported() == [expected]
   expect problems_reported() == [name]
 }
 
 test "a link that's made outside after the scan keeps the copy from counting" {
   for name in ["t/a", "t/b"] { put(name, "x") }
-  join_tree(() => link("t/b", "backup"))
+  join_sets(() => link("t/b", "backup"))
   expect Report.group.calls[0].args.group.joined == [Joined { names: ["b"], freed: none }]
 }
 
@@ -75,7 +76,7 @@ test "a copy isn't freed while one of its names can't be replaced" {
     link("t/{name}", "t/{name}_folder/{name}")
   }
 
-  join_tree(() => file_details.chmod("t/b_folder", 0o555))
+  join_sets(() => file_details.chmod("t/b_folder", 0o555))
   expect Report.group.calls[0].args.group.joined == [Joined { names: ["b"], freed: none }]
   expect problems_reported() == ["b_folder/b"]
 }
@@ -86,7 +87,7 @@ test "a name that can't be replaced doesn't hold up the copy's later names" {
     link("t/{name}_folder/{name}", "t/later_{name}")
   }
 
-  join_tree(() => file_details.chmod("t/b_folder", 0o555))
+  join_sets(() => file_details.chmod("t/b_folder", 0o555))
   expect Report.group.calls[0].args.group.joined == [Joined { names: ["later_b"], freed: none }]
   expect problems_reported() == ["b_folder/b"]
 }
@@ -96,7 +97,7 @@ test "a survivor that was only in memory doesn't take the copies' bytes with it"
   io.open_to_write("t/a").add("precious")
   file_details.chmod("t/a", 0o644)
   link("t/a", "t/a2")
-  join_tree(() => {})
+  join_sets(() => {})
   expect groups_reported() == ["a a2 < b"]
 
   // The new names reach the disk, and then the power fails.
@@ -107,21 +108,21 @@ test "a survivor that was only in memory doesn't take the copies' bytes with it"
 
 test "a survivor that can't be made durable isn't used" {
   for name in ["t/a", "t/b", "t/c"] { put(name, "x") }
-  join_tree(() => { Fs.failing_syncs = 1 })
+  join_sets(() => { Fs.failing_syncs = 1 })
   expect groups_reported() == ["b < c"]
   expect problems_reported() == ["a"] and stat("t/a").links == 1
 }
 
 test "the copies of a file that can't be linked to are joined to each other" {
   for name in ["t/a", "t/b", "t/c"] { put(name, "x") }
-  join_tree(() => FileControl.link_in.answer_next(:failed(:unsupported)))
+  join_sets(() => FileControl.link_in.answer_next(:failed(:unsupported)))
   expect groups_reported() == ["b < c"] and problems_reported() == ["a"]
 }
 
 test "a new group starts when the file system refuses more links" {
   for name in "abcdefg".chars { put("t/{name}", "x") }
   with FileControl = OddDisk { limit: 3 } {
-    join_tree(() => {})
+    join_sets(() => {})
   }
 
   expect groups_reported() == ["a < g f", "b < e d"]
@@ -136,7 +137,7 @@ test "a copy whose names go to two groups is freed in the second" {
   }
 
   with FileControl = OddDisk { limit: 3 } {
-    join_tree(() => {})
+    join_sets(() => {})
   }
 
   expect groups_reported() == ["a1 a2 < c1", "b1 b2 < c2"]
@@ -145,7 +146,7 @@ test "a copy whose names go to two groups is freed in the second" {
 
 test "a write after the comparison isn't lost, even if the modification time is put back" {
   for name in ["t/a", "t/b"] { put(name, "old") }
-  with FileControl = OddDisk { overwritten: "t/b" } { join_tree(trees.wait_for_next_tick) }
+  with FileControl = OddDisk { overwritten: "t/b" } { join_sets(trees.wait_for_next_tick) }
 
   expect trees.read("t/b") == "new".bytes
   expect groups_reported() == [] and problems_reported() == ["b"]
@@ -157,7 +158,7 @@ test "a copy that turns out to have changed keeps all of its names" {
     for index in 2..=3 { link("t/{name}1", "t/{name}{index}") }
   }
 
-  with FileControl = OddDisk { overwritten: "t/b1" } { join_tree(trees.wait_for_next_tick) }
+  with FileControl = OddDisk { overwritten: "t/b1" } { join_sets(trees.wait_for_next_tick) }
 
   expect ["t/b1", "t/b2", "t/b3"].all(name => trees.read(name) == "new".bytes)
   expect groups_reported() == [] and problems_reported() == ["b1"]
@@ -171,7 +172,7 @@ test "near copies that can't be linked to aren't each compared with every other"
     for index in 0..50 { put("t/{folder}/{index}", marked(16_384, 4096 + index)) }
   }
 
-  join_tree(() => { Fs.supports_links = false })
+  join_sets(() => { Fs.supports_links = false })
   expect problems_reported().size == 50
   expect whole_reads() <= 400
 }
@@ -190,7 +191,7 @@ test "files whose attributes have the same fingerprint aren't each compared with
     tag("t/{index}", index)
   }
 
-  join_tree(() => {})
+  join_sets(() => {})
   expect groups_reported() == []
   expect FileInfo.read_attributes.calls.size <= 64 * 8
 }
@@ -215,7 +216,7 @@ test "the reading grows only in step with the files, however alike they are" (
   }
 
   with FileControl = OddDisk { limit: if obstacle == :link_limit { 2 } else { 100 } } {
-    join_tree(() => {
+    join_sets(() => {
       Fs.supports_links = obstacle != :no_links
       if obstacle == :failing_syncs { Fs.failing_syncs = kinds.size }
     })
@@ -270,7 +271,7 @@ test "any tree keeps its names, and ends up in the least space" (
   bytes_before = bytes_on_disk(every_name)
   outside_inodes = outside.keys().map(name => stat(name).inode)
   with FileControl = OddDisk { limit } {
-    join_tree(() => {})
+    join_sets(() => {})
   }
 
   expect problems_reported() == []

@@ -121,19 +121,14 @@ test "a leftover spare name is removed only if its bytes have another name" with
   })
 }
 
-// Joins t on a disk where the `protected_users`' files can't lose a name in a sticky folder.
-fn join_protected(protected_users: [Int]) {
-  tops = trees.open_to_edit(["t"])
-  with FileControl = OddDisk { protected_users }, Report = Printer.new() {
-    join_tree(tops, scan.scan(tops), is_dry_run: false)
-  }
-}
-
 test "an append-only folder doesn't gain a spare name for each copy in each run"
-    with Fs, Disk, FileInfo, FileControl = FakeDisk.new() {
+    with Fs, Disk, FileInfo, FileControl = FakeDisk.new(), Report = Printer.new() {
   for name in ["t/a", "t/archive/b", "t/archive/c", "t/archive/d"] { put(name, "x") }
   file_details.chmod("t/archive", 0o1755)
-  for _ in 0..2 { join_protected([0]) }
+  with FileControl = OddDisk { protected_users: [0] } {
+    for _ in 0..2 { join_folders(["t"]) }
+  }
+
   expect io.list_names("t/archive") is [_, "b", "c", "d"]
 }
 
@@ -160,7 +155,10 @@ fn Planned.user(self) -> Int {
 test "reruns add no spare names, whichever can't be removed, and all that can be joined is" (
   plan: List<Planned>,
   is_append_only: Bool,
-) with Fs, Disk, FileInfo, FileControl = FakeDisk.new(), Random = Counter {} {
+)
+    with Fs, Disk, FileInfo, FileControl = FakeDisk.new(),
+      Report = Printer.new(),
+      Random = Counter {} {
   for folder in 0..=3 { io.make_folders("t/{folder}") }
   for folder in [0, 2] { file_details.chmod("t/{folder}", 0o1777) }
   var planned = Map<Text, Planned>()
@@ -170,14 +168,18 @@ test "reruns add no spare names, whichever can't be removed, and all that can be
   }
 
   protected: List<Int> = if is_append_only { [0, 7] } else { [7] }
-  join_protected(protected)
-  left = spare_paths()
-  expect Set.of(left.map(path => (path.cut_last('/').0, stat(path).user))).size == left.size
-  join_protected(protected)
-  expect spare_paths() == left
+  with FileControl = OddDisk { protected_users: protected } {
+    join_folders(["t"])
+    left = spare_paths()
+    expect Set.of(left.map(path => (path.cut_last('/').0, stat(path).user))).size == left.size
+    join_folders(["t"])
+    expect spare_paths() == left
+  }
+
   expect_joined(planned.filter((_, file) => file.folder % 2 == 1 or not protected.has(file.user())))
 
-  join_protected([])
+  // Now every name can be removed.
+  join_folders(["t"])
   expect spare_paths() == []
   expect_joined(planned)
 }
@@ -190,7 +192,7 @@ fn expect_joined(planned: Map<Text, Planned>) {
   for name, file in planned {
     for other_name, other in planned {
       is_copy = (file.is_root, file.is_short) == (other.is_root, other.is_short)
-      expect stat(name).is_same_file(stat(other_name)) == is_copy
+      expect trees.are_joined(name, other_name) == is_copy
     }
   }
 }
@@ -212,7 +214,7 @@ fn expect_copies_are_intact() {
 
 fn expect_copies_are_joined() {
   expect_copies_are_intact()
-  expect on_disk(() => copies.all(name => stat(name).is_same_file(stat("t/a"))))
+  expect copies.all(name => are_joined(name, "t/a"))
   expect files_in_tree().map(name => "t/{name}") == copies
 }
 
@@ -243,8 +245,8 @@ test "what a run reported survives a power failure, on every disk in the tree" w
     expect run_command("t").exit_code == 0
     seed = each(0..10)
     main_host().edit_disk(disk => disk.restart(seed))
-    expect on_disk(() => stat("t/b").is_same_file(stat("t/a")))
-    expect on_disk(() => stat("t/other/b").is_same_file(stat("t/other/a")))
+    expect are_joined("t/b", "t/a")
+    expect are_joined("t/other/b", "t/other/a")
     expect files_in_tree().filter(name => not name.starts_with("empty/"))
       == ["a", "b", "other/a", "other/b"]
   })
@@ -284,13 +286,9 @@ fn total_freed(result: CommandResult) -> Int {
   words[at + 1].to_int() else panic("the total isn't a small number")
 }
 
-fn put_pair() {
-  for name in ["t/a", "t/b"] { put(name, "old") }
-}
-
 test "a file that's saved during a run keeps its new bytes, and the other its old" with scenarios {
   with_tool(() => {
-    on_disk(put_pair)
+    put_same(["t/a", "t/b"], "old")
     (saved, other) = each(("t/a", "t/b"), ("t/b", "t/a"))
     _ = run_interrupted(() => on_disk(() => put(saved, "new"))) else return
     expect on_disk(() => (read(saved), read(other))) == ("new".bytes, "old".bytes)
@@ -300,7 +298,7 @@ test "a file that's saved during a run keeps its new bytes, and the other its ol
 
 test "a write in place during a run isn't lost" with scenarios {
   with_tool(() => {
-    on_disk(put_pair)
+    put_same(["t/a", "t/b"], "old")
     _ = run_interrupted(() => on_disk(() => io.open_to_write("t/b").write_at(0, "new"))) else return
     expect on_disk(() => read("t/b")) == "new".bytes
     expect files_in_tree() == ["a", "b"]
@@ -352,7 +350,7 @@ test "no edit to a copy is lost, unless it comes just as its last name is swappe
       name = "t{operation}/b{names - 1}"
       was_swapped = join_interrupted("t{operation}", names, operation, () => {
         kind.make(name)
-        stat(name).is_same_file(stat("t{operation}/a0"))
+        trees.are_joined(name, "t{operation}/a0")
       }) else break
 
       if not was_swapped { last_moment = operation }
@@ -384,7 +382,7 @@ test "no edit to a survivor reaches a copy, unless it comes as they're being joi
 
 test "a file that's removed during a run doesn't come back" with scenarios {
   with_tool(() => {
-    on_disk(put_pair)
+    put_same(["t/a", "t/b"], "old")
     _ = run_interrupted(() => on_disk(() => io.remove("t/b"))) else return
     expect files_in_tree() == ["a"]
   })
@@ -394,11 +392,11 @@ type Mishap = removed | saved | new_mode | folder_removed | folder_moved | folde
 
 test "whatever happens to one copy, the others are joined and aren't blamed" with scenarios {
   with_tool(() => {
-    on_disk(() => for name in ["t/a", "t/b", "t/sub/c"] { put(name, "old") })
+    put_same(["t/a", "t/b", "t/sub/c"], "old")
     mishap = each(Mishap.all)
     result = run_interrupted(() => on_disk(() => {
       // Once it's joined, what happens to it happens to the survivor too.
-      if stat("t/sub/c").is_same_file(stat("t/a")) { return }
+      if trees.are_joined("t/sub/c", "t/a") { return }
       match mishap {
         :removed => io.remove("t/sub/c")
         :saved => put("t/sub/c", "new")
@@ -410,15 +408,15 @@ test "whatever happens to one copy, the others are joined and aren't blamed" wit
     })) else return
 
     expect result.stderr.lines().filter(line => not line.starts_with("samefile: sub")) == []
-    expect on_disk(() => stat("t/b").is_same_file(stat("t/a")))
+    expect are_joined("t/b", "t/a")
   })
 }
 
 test "a copy that gets an outside link during a run isn't counted" with scenarios {
   with_tool(() => {
-    on_disk(put_pair)
+    put_same(["t/a", "t/b"], "old")
     result = run_interrupted(() => on_disk(() => link("t/b", "backup"))) else return
-    is_one_left = on_disk(() => stat("backup").is_same_file(stat("t/a")))
+    is_one_left = are_joined("backup", "t/a")
     expect total_freed(result) == if is_one_left { 512 } else { 0 }
   })
 }
@@ -440,7 +438,7 @@ test "a symbolic link that takes a folder's place doesn't lead a run out of the 
     })) else return
 
     expect on_disk(() => io.list_names("backup")) == ["a", "b"]
-    expect not on_disk(() => stat("backup/a").is_same_file(stat("backup/b")))
+    expect not are_joined("backup/a", "backup/b")
   })
 }
 
@@ -462,8 +460,8 @@ test "two runs on one folder act as if one ran after the other" with scenarios {
 
 test "runs on a folder and on its subfolder at once lose nothing" with scenarios {
   with_tool(() => {
-    names = ["t/sub/a", "t/sub/b"]
-    on_disk(() => for name in names { put(name, "old") })
+    names: List<Text> = ["t/sub/a", "t/sub/b"]
+    put_same(names, "old")
     outer = run_interrupted(() => { write_file("freed", "{total_freed(run_command("t/sub"))}") })
       else return
     expect read_file("freed")?.to_int() is some(inner) and inner + total_freed(outer) <= 512
@@ -521,13 +519,11 @@ test "a signal leaves no spare name, and a report of what was done" with scenari
   })
 }
 
-fn put_same(names: [Text]) {
-  on_disk(() => for name in names { put(name, "same\n") })
+fn put_same(names: [Text], contents: Str = "same\n") {
+  on_disk(() => for name in names { put(name, contents) })
 }
 
-fn are_joined(first: Str, second: Str) -> Bool {
-  on_disk(() => stat(first).is_same_file(stat(second)))
-}
+fn are_joined(first: Str, second: Str) -> Bool { on_disk(() => trees.are_joined(first, second)) }
 
 // Expects this report from a dry run, and then from a real one.
 fn expect_report(arguments: Str, stdout: Str) {
@@ -747,7 +743,7 @@ test "--min-size leaves out shorter files" with scenarios {
 
 test "with a size of 0, empty files are examined and still not joined" with scenarios {
   with_tool(() => {
-    on_disk(() => for name in ["t/a", "t/b"] { put(name, "") })
+    put_same(["t/a", "t/b"], "")
     expect_report(
       "--min-size 0 t",
       """
@@ -882,7 +878,7 @@ test "a pattern matches a whole name at any depth, or with a slash a whole path"
 test "each file is counted once, under the first reason that applies" with scenarios {
   with_tool(() => {
     put_same(["t/c", "t/d", "t/e"])
-    on_disk(() => for name in ["t/a", "t/b"] { put(name, "x\n") })
+    put_same(["t/a", "t/b"], "x\n")
     for _ in 0..2 {
       expect_report(
         "--older-than 30 --min-size 3 --exclude e t",
@@ -1353,19 +1349,17 @@ test "what's left out isn't opened even to be synced, on a disk that syncs a nam
   for name in ["t/a", "t/b", "t/live/x"] { put(name, "same") }
   put("t/small", "x")
   Fs.file_system = fuse
-  tops = trees.open_to_edit(["t"])
   live = Pattern.read("live") else panic("the pattern isn't empty")
-  tree = scan.scan(tops, Scope { patterns: [live], min_size: ByteCount { bytes: 2 } })
-  Fs.denied = ["t/live", "t/live/x", "t/small"]
-  join_tree(tops, tree, is_dry_run: false)
+  scope = Scope { patterns: [live], min_size: ByteCount { bytes: 2 } }
+  join_folders(["t"], scope, () => { Fs.denied = ["t/live", "t/live/x", "t/small"] })
   expect Report.problem never called
-  expect stat("t/a").is_same_file(stat("t/b"))
+  expect trees.are_joined("t/a", "t/b")
 }
 
 test "--summary prints a line for each FOLDER in place of the groups" with scenarios {
   with_tool(() => {
     put_same(["p/2019/x", "p/2020/x", "p/2021/x"])
-    on_disk(() => for name in ["p/2020/y", "p/2021/sub/y"] { put(name, "other\n") })
+    put_same(["p/2020/y", "p/2021/sub/y"], "other\n")
     expect run_command("-n --summary p/2019 p/2020 p/2021") == CommandResult {
       stdout: """
         folder p/2019: 0 new links, would free 0 bytes
@@ -1429,7 +1423,7 @@ test "a summary has a line for an only FOLDER" with scenarios {
 test "a summary has a line for an excluded FOLDER, and then says what was left out" with scenarios {
   with_tool(() => {
     put_same(["p/2019/x", "p/2020/x"])
-    on_disk(() => for name in ["p/2019/y", "p/2020/y", "p/live/y"] { put(name, "other\n") })
+    put_same(["p/2019/y", "p/2020/y", "p/live/y"], "other\n")
     expect_report(
       "--summary --exclude live --min-size 6 p/2019 p/live p/2020",
       """
@@ -1759,19 +1753,22 @@ test "an unreadable file that's no candidate is no problem, and the new link is 
   for name in ["t/a", "t/b"] { put(name, "same") }
   put("t/c", "private", mode: 0o600, user: 5)
   if each(false, true) { Fs.file_system = fuse }
-  join_folders(["t"], () => { Fs.denied = ["t/c"] })
+  join_folders(["t"], after_scan: () => { Fs.denied = ["t/c"] })
   expect Report.problem never called
   Disk.restart(0)
-  expect stat("t/a").is_same_file(stat("t/b"))
+  expect trees.are_joined("t/a", "t/b")
 }
 
-// Scans the folders, calls `meanwhile`, and joins what the scan found.
-fn join_folders(folders: [Text], meanwhile: fn()) {
+// Does a real run's work on the test's own disk, so that the test can change what that disk answers
+// and read its calls. It calls `after_scan` between the scan and the joining.
+fn join_folders(folders: [Text], scope: Scope = Scope {}, after_scan: fn() = do_nothing) {
   tops = trees.open_to_edit(folders)
-  tree = scan.scan(tops)
-  meanwhile()
+  tree = scan.scan(tops, scope)
+  after_scan()
   join_tree(tops, tree, is_dry_run: false)
 }
+
+fn do_nothing() {}
 
 // What a project may hold. `scattered` is a copy in each of 40 folders, and `clutter` is 40 files
 // that have none.
@@ -1815,7 +1812,7 @@ test "on any tree, a power failure undoes nothing that a run did, and nothing is
   unreadable = put_holdings("t", plan)
   if is_fuse { Fs.file_system = fuse }
   folders: List<Text> = if is_one_by_one { projects.map(each => "t/{each}") } else { ["t"] }
-  join_folders(folders, () => { Fs.denied = unreadable })
+  join_folders(folders, after_scan: () => { Fs.denied = unreadable })
   expect Report.problem never called
 
   Fs.denied = []
@@ -1828,7 +1825,7 @@ test "on any tree, a power failure undoes nothing that a run did, and nothing is
 // Beside a busy writer, each of those is a long wait.
 fn count_syncs(folders: [Text]) -> (Int, Int) {
   (disks, names) = syncs_so_far()
-  join_folders(folders, () => {})
+  join_folders(folders)
   (syncs_so_far().0 - disks, syncs_so_far().1 - names)
 }
 
@@ -1889,13 +1886,13 @@ test "a sync that fails is blamed on the folder or the disk that refused it"
   (count, blamed) =
     each((2, ("0", report.Reason.failed(:other))), (40, ("", :unsynced_disk(:other))))
   for index in 0..count { put("t/{index}/x", "{index}") }
-  join_folders(["t"], () => { Fs.failing_syncs = 1 })
+  join_folders(["t"], after_scan: () => { Fs.failing_syncs = 1 })
   expect Report.problem.calls.map(call => (call.args.name[..], call.args.reason)) == [blamed]
 }
 
 test "a disk that can't sync folders is no problem"
     with Fs, Disk, FileInfo, FileControl = FakeDisk.new(), Report = Printer.new() {
-  put_pair()
-  join_folders(["t"], () => { Fs.can_sync_folders = false })
+  for name in ["t/a", "t/b"] { put(name, "same") }
+  join_folders(["t"], after_scan: () => { Fs.can_sync_folders = false })
   expect Report.problem never called
 }

@@ -3,7 +3,7 @@ import io
 import system { FakeDisk }
 import unix { FileInfo }
 import ./stored { StoredFile }
-import ./trees { link, put, stat }
+import ./trees { are_joined, link, put, stat }
 
 with Fs, Disk, FileInfo, FileControl = FakeDisk.new()
 
@@ -19,14 +19,14 @@ fn relink_b(meanwhile: fn() fails io.Error) -> Metadata {
 
 fn expect_b_is_left(contents: Str) {
   expect io.read_text("t/sub/b") == contents
-  expect not stat("t/sub/b").is_same_file(stat("t/a"))
+  expect not are_joined("t/sub/b", "t/a")
   expect io.list_names("t/sub") == ["b"]
 }
 
 test "the name moves to the survivor, with or without swaps" {
   Fs.supports_swaps = each(true, false)
   expect relink_b(() => {}).links == 1
-  expect stat("t/sub/b").is_same_file(stat("t/a")) and stat("t/a").links == 2
+  expect are_joined("t/sub/b", "t/a") and stat("t/a").links == 2
   expect io.list_names("t/sub") == ["b"]
 }
 

@@ -37,6 +37,8 @@ pub fn stat(name: Str) -> Metadata {
   file_details.metadata(path_of(name), follow: false) else panic("{name} is missing")
 }
 
+pub fn are_joined(first: Str, second: Str) -> Bool { stat(first).is_same_file(stat(second)) }
+
 pub fn set_attribute(name: Str, attribute: Str, value: [u8]) {
   file = io.open_to_write(path_of(name))
   expect FileControl.set_attribute(file.handle, attribute, value) is :done
