@@ -252,30 +252,56 @@ test "what a run reported survives a power failure, on every disk in the tree" w
   })
 }
 
-// Runs the tool on t, and calls `meanwhile` just before one of its file operations. The test is
-// repeated for each of them. Returns none if the tool had ended by then.
-fn run_interrupted(meanwhile: concurrent fn()) -> CommandResult? {
-  operation = each(1..=150)
-  (result, was_called) = sim.pause_at_file_operation(
-    operation,
-    1m,
-    () => run_command("t"),
-    _ => {
-      meanwhile()
-      true
-    },
-  )
+// A moment in a run, which is just before one of its file operations.
+type Pause { operation: Int, was_reached: Bool = false }
 
-  if operation == 150 { expect was_called is none }  // So no operation was left out.
-  if was_called is none { none } else { result }
+// Plays `scene` once for each file operation of the run that it pauses, and a last time in which
+// the run ends first. Each time has a new machine.
+fn at_each_pause(scene: fn(edit Pause)) {
+  for operation in 1..1000 {
+    Log.line("pausing before file operation {operation}")
+    var pause = Pause { operation }
+    with_tool(() => scene(edit pause))
+    if not pause.was_reached {
+      expect operation > 21  // Even the smallest of these runs has more than 20.
+      return
+    }
+  }
+
+  panic("the run never ended")
+}
+
+fn Pause.during<A, B>(
+  edit self,
+  work: concurrent fn() -> A,
+  meanwhile: concurrent fn() -> B,
+) -> (A, B?) {
+  (result, seen) = sim.pause_at_file_operation(@operation, 1m, work, _ => meanwhile())
+  @was_reached = seen is not none
+  (result, seen)
+}
+
+// Runs the tool, and calls `meanwhile` while it's paused. Returns both results, or none if the run
+// ended before the pause.
+fn Pause.run<R>(edit self, arguments: Str, meanwhile: concurrent fn() -> R) -> (CommandResult, R)? {
+  (result, seen) = @during(() => run_command(arguments), meanwhile)
+  (result, try seen)
+}
+
+// Runs the tool, and sends it `signal` if it comes to the pause.
+fn Pause.send(edit self, arguments: Str, signal: unix.SignalKind) -> CommandResult {
+  process = scenarios.start_command(arguments)
+  (code, _) = @during(() => process.wait_for_exit(1h), () => process.signal(signal))
+  exit_code = code else panic("the run never ended")
+  CommandResult { exit_code, stdout: process.stdout(), stderr: process.stderr() }
 }
 
 test "every name has its bytes at every moment" with scenarios {
-  with_tool(() => {
-    supports_swaps = each(true, false)
+  supports_swaps = each(true, false)
+  at_each_pause(pause => {
     main_host().edit_disk(disk => { disk.supports_swaps = supports_swaps })
     on_disk(put_copies)
-    _ = run_interrupted(expect_copies_are_intact)
+    _ = pause.run("t", expect_copies_are_intact)
     expect_copies_are_joined()
   })
 }
@@ -287,19 +313,19 @@ fn total_freed(result: CommandResult) -> Int {
 }
 
 test "a file that's saved during a run keeps its new bytes, and the other its old" with scenarios {
-  with_tool(() => {
+  (saved, other) = each(("t/a", "t/b"), ("t/b", "t/a"))
+  at_each_pause(pause => {
     put_same(["t/a", "t/b"], "old")
-    (saved, other) = each(("t/a", "t/b"), ("t/b", "t/a"))
-    _ = run_interrupted(() => on_disk(() => put(saved, "new"))) else return
+    _ = pause.run("t", () => on_disk(() => put(saved, "new"))) else return
     expect on_disk(() => (read(saved), read(other))) == ("new".bytes, "old".bytes)
     expect files_in_tree() == ["a", "b"]
   })
 }
 
 test "a write in place during a run isn't lost" with scenarios {
-  with_tool(() => {
+  at_each_pause(pause => {
     put_same(["t/a", "t/b"], "old")
-    _ = run_interrupted(() => on_disk(() => io.open_to_write("t/b").write_at(0, "new"))) else return
+    _ = pause.run("t", () => on_disk(() => io.open_to_write("t/b").write_at(0, "new"))) else return
     expect on_disk(() => read("t/b")) == "new".bytes
     expect files_in_tree() == ["a", "b"]
   })
@@ -323,67 +349,57 @@ fn QuietEdit.shows_in(self, name: Str) -> Bool {
   }
 }
 
-// Makes a survivor a0 and a copy with the names b0, b1 and so on, and joins them, with `meanwhile`
-// called just before one file operation. Returns its result, or none if the run had ended by then.
-fn join_interrupted(
-  folder: Str,
-  names: Int,
-  operation: Int,
-  meanwhile: concurrent fn() -> Bool fails io.Error,
-) -> Bool? {
+// Makes a survivor t/a0 and a copy t/b0. Each has this many names, as in t/b1 and t/b2.
+fn put_survivor_and_copy(names: Int) {
+  put_same(["t/a0", "t/b0"], "old")
   on_disk(
-    () => for file in ["a", "b"] {
-      put("{folder}/{file}0", "old")
-      for index in 1..names { link("{folder}/{file}0", "{folder}/{file}{index}") }
+    () => for index in 1..names {
+      for file in ["a", "b"] { link("t/{file}0", "t/{file}{index}") }
     }
   )
-
-  sim.pause_at_file_operation(operation, 1m, () => run_command(folder), _ => on_disk(meanwhile)).1
 }
 
 // No program can look and swap in one step, so the very last moment is left out.
 test "no edit to a copy is lost, unless it comes just as its last name is swapped" with scenarios {
-  with_tool(() => {
-    (kind, names) = (each(QuietEdit.all), each(1..=3))
-    var lost = List<Int>(), last_moment = 0
-    for operation in 1..1000 {
-      name = "t{operation}/b{names - 1}"
-      was_swapped = join_interrupted("t{operation}", names, operation, () => {
-        kind.make(name)
-        trees.are_joined(name, "t{operation}/a0")
-      }) else break
+  (kind, names) = (each(QuietEdit.all), each(1..=3))
+  name = "t/b{names - 1}"
+  var lost = List<Int>(), last_moment = 0
+  at_each_pause(pause => {
+    put_survivor_and_copy(names)
+    (_, was_swapped) = pause.run("t", () => {
+      on_disk(() => kind.make(name))
+      are_joined(name, "t/a0")
+    }) else return
 
-      if not was_swapped { last_moment = operation }
-      if not on_disk(() => kind.shows_in(name)) { lost.push(operation) }
-    }
-
-    expect last_moment > 0 and lost.filter(operation => operation != last_moment) == []
+    if not was_swapped { last_moment = pause.operation }
+    if not on_disk(() => kind.shows_in(name)) { lost.push(pause.operation) }
   })
+
+  expect last_moment > 0 and lost.filter(operation => operation != last_moment) == []
 }
 
 test "no edit to a survivor reaches a copy, unless it comes as they're being joined"
     with scenarios {
-  with_tool(() => {
-    kind = each(QuietEdit.all)
-    var spread = List<Int>(), last_moment = 0
-    for operation in 1..1000 {
-      was_linked = join_interrupted("t{operation}", 1, operation, () => {
-        kind.make("t{operation}/a0")
-        stat("t{operation}/a0").links > 1
-      }) else break
+  kind = each(QuietEdit.all)
+  var spread = List<Int>(), last_moment = 0
+  at_each_pause(pause => {
+    put_survivor_and_copy(1)
+    (_, was_linked) = pause.run("t", () => on_disk(() => {
+      kind.make("t/a0")
+      stat("t/a0").links > 1
+    })) else return
 
-      if not was_linked { last_moment = operation }
-      if on_disk(() => kind.shows_in("t{operation}/b0")) { spread.push(operation) }
-    }
-
-    expect last_moment > 0 and spread.filter(operation => operation < last_moment) == []
+    if not was_linked { last_moment = pause.operation }
+    if on_disk(() => kind.shows_in("t/b0")) { spread.push(pause.operation) }
   })
+
+  expect last_moment > 0 and spread.filter(operation => operation < last_moment) == []
 }
 
 test "a file that's removed during a run doesn't come back" with scenarios {
-  with_tool(() => {
+  at_each_pause(pause => {
     put_same(["t/a", "t/b"], "old")
-    _ = run_interrupted(() => on_disk(() => io.remove("t/b"))) else return
+    _ = pause.run("t", () => on_disk(() => io.remove("t/b"))) else return
     expect files_in_tree() == ["a"]
   })
 }
@@ -391,10 +407,10 @@ test "a file that's removed during a run doesn't come back" with scenarios {
 type Mishap = removed | saved | new_mode | folder_removed | folder_moved | folder_read_only
 
 test "whatever happens to one copy, the others are joined and aren't blamed" with scenarios {
-  with_tool(() => {
+  mishap = each(Mishap.all)
+  at_each_pause(pause => {
     put_same(["t/a", "t/b", "t/sub/c"], "old")
-    mishap = each(Mishap.all)
-    result = run_interrupted(() => on_disk(() => {
+    (result, _) = pause.run("t", () => on_disk(() => {
       // Once it's joined, what happens to it happens to the survivor too.
       if trees.are_joined("t/sub/c", "t/a") { return }
       match mishap {
@@ -413,9 +429,9 @@ test "whatever happens to one copy, the others are joined and aren't blamed" wit
 }
 
 test "a copy that gets an outside link during a run isn't counted" with scenarios {
-  with_tool(() => {
+  at_each_pause(pause => {
     put_same(["t/a", "t/b"], "old")
-    result = run_interrupted(() => on_disk(() => link("t/b", "backup"))) else return
+    (result, _) = pause.run("t", () => on_disk(() => link("t/b", "backup"))) else return
     is_one_left = are_joined("backup", "t/a")
     expect total_freed(result) == if is_one_left { 512 } else { 0 }
   })
@@ -423,7 +439,7 @@ test "a copy that gets an outside link during a run isn't counted" with scenario
 
 test "a symbolic link that takes a folder's place doesn't lead a run out of the tree"
     with scenarios {
-  with_tool(() => {
+  at_each_pause(pause => {
     on_disk(() => {
       for name in ["a", "b"] {
         put("t/sub/{name}", "old")
@@ -432,7 +448,7 @@ test "a symbolic link that takes a folder's place doesn't lead a run out of the 
     })
 
     // The names in backup lead to the very files that were scanned, so they'd pass any comparison.
-    _ = run_interrupted(() => on_disk(() => {
+    _ = pause.run("t", () => on_disk(() => {
       io.rename("t/sub", "t/moved")
       file_details.make_symlink("../backup", "t/sub")
     })) else return
@@ -459,11 +475,13 @@ test "two runs on one folder act as if one ran after the other" with scenarios {
 }
 
 test "runs on a folder and on its subfolder at once lose nothing" with scenarios {
-  with_tool(() => {
+  at_each_pause(pause => {
     names: List<Text> = ["t/sub/a", "t/sub/b"]
     put_same(names, "old")
-    outer = run_interrupted(() => { write_file("freed", "{total_freed(run_command("t/sub"))}") })
-      else return
+    (outer, _) = pause.run("t", () => {
+      write_file("freed", "{total_freed(run_command("t/sub"))}")
+    }) else return
+
     expect read_file("freed")?.to_int() is some(inner) and inner + total_freed(outer) <= 512
     expect run_command("t").exit_code == 0
     expect on_disk(() => names.map(name => read(name))) == ["old".bytes, "old".bytes]
@@ -476,15 +494,15 @@ test "runs on a folder and on its subfolder at once lose nothing" with scenarios
 type Rival = removes_leftover | replaces_names
 
 test "another run doesn't get a folder blamed, or hold up the other copies in it" with scenarios {
-  with_tool(() => {
+  rival = each(Rival.all)
+  at_each_pause(pause => {
     on_disk(() => {
       for name in ["a", "b"] { put("t/s/{name}", "large") }
       for name in ["c", "d"] { put("t/s/{name}", "x") }
       link("t/s/a", "t/s/{leftover_name}")
     })
 
-    rival = each(Rival.all)
-    result = run_interrupted(() => match rival {
+    (result, _) = pause.run("t", () => match rival {
       :removes_leftover => { _ = run_command("--min-size 2 t/s") }
       :replaces_names => on_disk(() => for name in ["a", "b"] { put("t/s/{name}", "large") })
     }) else return
@@ -495,27 +513,18 @@ test "another run doesn't get a folder blamed, or hold up the other copies in it
 }
 
 test "a signal leaves no spare name, and a report of what was done" with scenarios {
-  with_tool(() => {
+  (signal, killed_code) = each((unix.SignalKind.term, 143), (:int, 130), (:hup, 129))
+  at_each_pause(pause => {
     on_disk(put_copies)
-    operation = each(1..=150)
-    (signal, killed_code) = each((unix.SignalKind.term, 143), (:int, 130), (:hup, 129))
-    process = scenarios.start_command("t")
-    (code, _) = sim.pause_at_file_operation(
-      operation,
-      1m,
-      () => process.wait_for_exit(1h),
-      _ => process.signal(signal),
-    )
+    result = pause.send("t", signal)
     expect_copies_are_intact()
     expect files_in_tree().map(name => "t/{name}") == copies
     moved = on_disk(() => stat("t/a").links) - 2
-    expect process.stdout().count("  link  ") == moved and process.stderr() == ""
-    expect code == killed_code or (code == 0 and moved == 2)
+    expect result.stdout.count("  link  ") == moved and result.stderr == ""
+    expect result.exit_code == killed_code or (result.exit_code == 0 and moved == 2)
 
     // Only a signal that comes before the joining starts ends the run without a total.
-    if moved < 2 and process.stdout() != "" {
-      expect process.stdout().ends_with(", stopped early\n")
-    }
+    if moved < 2 and result.stdout != "" { expect result.stdout.ends_with(", stopped early\n") }
   })
 }
 
@@ -639,46 +648,27 @@ test "a run is refused if any folder can't be opened" with scenarios {
 test "a run is refused if another holds any folder, but a dry run never is" with scenarios {
   with_tool(() => {
     put_same(["t/a/x", "t/a/y", "t/b/x", "t/c/x"])
-    (_, was_tried) = sim.pause_at_file_operation(
-      15,
-      1m,
-      () => run_command("t/b t/c"),
-      _ => {
-        statuses = on_disk(statuses_in_tree)
-        result = run_command("t/a t/c")
-        expect result.exit_code == 2 and result.stdout == "" and result.stderr.contains("busy")
-        for folders in ["t/c", "t/a t/c", "t/b t/c"] {
-          expect run_command("-n {folders}").exit_code == 0
-        }
+    var pause = Pause { operation: 15 }
+    _ = pause.run("t/b t/c", () => {
+      statuses = on_disk(statuses_in_tree)
+      result = run_command("t/a t/c")
+      expect result.exit_code == 2 and result.stdout == "" and result.stderr.contains("busy")
+      for folders in ["t/c", "t/a t/c", "t/b t/c"] {
+        expect run_command("-n {folders}").exit_code == 0
+      }
 
-        expect on_disk(statuses_in_tree) == statuses
-        true
-      },
-    )
+      expect on_disk(statuses_in_tree) == statuses
+    })
 
-    expect was_tried == true
+    expect pause.was_reached
   })
 }
 
 test "a dry run on several folders never turns a real run away" with scenarios {
-  with_tool(() => {
-    var tried = 0
-    for operation in 1..1000 {
-      top = "t{operation}"
-      put_same(["{top}/a/x", "{top}/b/x"])
-      (_, real) = sim.pause_at_file_operation(
-        operation,
-        1m,
-        () => run_command("-n {top}/a {top}/b"),
-        _ => run_command("{top}/a {top}/b"),
-      )
-
-      result = real else break
-      tried += 1
-      expect (result.exit_code, result.stderr) == (0, "")
-    }
-
-    expect tried > 20
+  at_each_pause(pause => {
+    put_same(["t/a/x", "t/b/x"])
+    (_, real) = pause.run("-n t/a t/b", () => run_command("t/a t/b")) else return
+    expect (real.exit_code, real.stderr) == (0, "")
   })
 }
 
@@ -1098,15 +1088,11 @@ test "an excluded FOLDER is still refused if it overlaps, can't be opened or is 
 test "a file that gains the tree's first excluded name is left and reported" with scenarios {
   with_tool(() => {
     put_same(["t/x", "t/y"])
-    (result, _) = sim.pause_at_file_operation(
-      20,
-      1m,
-      () => run_command("--exclude live t"),
-      _ => on_disk(() => {
-        trees.wait_for_next_tick()
-        link("t/x", "t/live/x")
-      }),
-    )
+    var pause = Pause { operation: 20 }
+    (result, _) = pause.run("--exclude live t", () => on_disk(() => {
+      trees.wait_for_next_tick()
+      link("t/x", "t/live/x")
+    })) else panic("the run ended before the pause")
 
     expect (result.exit_code, result.stderr) == (1, "samefile: x: it changed during the run\n")
     expect not are_joined("t/x", "t/y")
@@ -1134,42 +1120,29 @@ test "a pattern that never matches holds up no joining" with scenarios {
 // It's tried at each file operation until an earlier group has been joined.
 test "a file that gains an excluded name before its turn gains no other, and loses none"
     with scenarios {
-  with_tool(() => {
-    (file, is_moved, has_live) = (each("c", "d"), each(true, false), each(true, false))
-    var tried = 0
-    for operation in 1..1000 {
-      top = "t{operation}"
-      on_disk(() => {
-        for name in ["a", "b"] { put("{top}/{name}", "first") }
-        if has_live { put("{top}/live/x", "first") }
-        for name in ["c", "d"] {
-          put("{top}/{name}", "second")
-          link("{top}/{name}", "{top}/{name}2")
-        }
-      })
+  (file, is_moved, has_live) = (each("t/c", "t/d"), each(true, false), each(true, false))
+  var tried = 0
+  at_each_pause(pause => {
+    put_same(["t/a", "t/b"], "first")
+    if has_live { put_same(["t/live/x"], "first") }
+    put_same(["t/c", "t/d"], "second")
+    on_disk(() => for name in ["t/c", "t/d"] { link(name, "{name}2") })
+    inode = on_disk(() => stat(file).inode)
+    (_, was_early) = pause.run("--exclude live t", () => on_disk(() => {
+      if stat("t/a").links > 1 { return false }
+      trees.wait_for_next_tick()
+      link("{file}2", "t/live/new")
+      if is_moved { io.remove(system.any_path("{file}2")) }
+      true
+    })) else return
 
-      inode = on_disk(() => stat("{top}/{file}").inode)
-      (_, was_early) = sim.pause_at_file_operation(
-        operation,
-        1m,
-        () => run_command("--exclude live {top}"),
-        _ => on_disk(() => {
-          if stat("{top}/a").links > 1 { return false }
-          trees.wait_for_next_tick()
-          link("{top}/{file}2", "{top}/live/new")
-          if is_moved { io.remove(system.any_path("{top}/{file}2")) }
-          true
-        }),
-      )
-
-      if was_early != true { break }
-      tried += 1
-      expect on_disk(() => (stat("{top}/{file}").inode, stat("{top}/{file}").links))
-        == (inode, if is_moved { 2 } else { 3 })
-    }
-
-    expect tried > 20
+    if not was_early { return }
+    tried += 1
+    expect on_disk(() => (stat(file).inode, stat(file).links))
+      == (inode, if is_moved { 2 } else { 3 })
   })
+
+  expect tried > 20
 }
 
 // A run is given the first three, with `live` excluded or not.
@@ -1559,44 +1532,26 @@ test "on any tree, --summary changes only what's printed, and says what each FOL
 }
 
 test "a signal leaves a summary of what was done" with scenarios {
-  with_tool(() => {
-    var stopped_midway = 0
-    for operation in 1..1000 {
-      folders = ["a", "b", "c"].map(name => "t{operation}/{name}")
-      files: List<List<Text>> = [
-        ["{folders[0]}/x", "{folders[0]}/x2"],
-        ["{folders[1]}/y", "{folders[2]}/y"],
-        ["{folders[1]}/z"],
-      ]
+  folders: List<Text> = ["t/a", "t/b", "t/c"]
+  files: List<List<Text>> = [["t/a/x", "t/a/x2"], ["t/b/y", "t/c/y"], ["t/b/z"]]
+  var stopped_midway = 0
+  at_each_pause(pause => {
+    put_same(files.map(names => names[0]))
+    on_disk(() => for names in files[..2] { link(names[0], names[1]) })
+    before = inodes_of(files)
+    result = pause.send("--summary {folders.join(" ")}", :int)
+    moved = inodes_of(files).count((name, inode) => before[name] != inode)
+    expect result.exit_code == 130 or (result.exit_code == 0 and moved == 3)
 
-      put_same(files.map(names => names[0]))
-      on_disk(() => for names in files[..2] { link(names[0], names[1]) })
-      before = inodes_of(files)
-      process = scenarios.start_command("--summary {folders.join(" ")}")
-      (code, was_sent) = sim.pause_at_file_operation(
-        operation,
-        1m,
-        () => process.wait_for_exit(1h),
-        _ => {
-          process.signal(:int)
-          true
-        },
-      )
-
-      if was_sent is none { break }
-      moved = inodes_of(files).count((name, inode) => before[name] != inode)
-      expect code == 130 or (code == 0 and moved == 3)
-
-      // Only a signal that comes before the joining starts ends the run without a total.
-      if moved == 0 and process.stdout() == "" { continue }
-      (lines, total) = process.stdout().cut_text("total: ")
-      expect lines == summary_by_disk(folders, files, before)
-      expect total?.ends_with(", stopped early\n") == (code == 130)
-      if 0 < moved < 3 { stopped_midway += 1 }
-    }
-
-    expect stopped_midway > 0
+    // Only a signal that comes before the joining starts ends the run without a total.
+    if moved == 0 and result.stdout == "" { return }
+    (lines, total) = result.stdout.cut_text("total: ")
+    expect lines == summary_by_disk(folders, files, before)
+    expect total?.ends_with(", stopped early\n") == (result.exit_code == 130)
+    if 0 < moved < 3 { stopped_midway += 1 }
   })
+
+  expect stopped_midway > 0
 }
 
 const leftover_name = ".samefile-0123456789abcdef.spare"
@@ -1862,14 +1817,14 @@ test "on any tree, a run syncs as often however its folders are given, and no di
 
 test "changes in a folder that's moved during a run are synced, or else that's reported"
     with scenarios {
-  with_tool(() => {
-    (is_replaced, is_fuse) = (each(false, true), each(false, true))
+  (is_replaced, is_fuse) = (each(false, true), each(false, true))
+  at_each_pause(pause => {
     if is_fuse {
       main_host().edit_disk(disk => { disk.file_system = fuse })
     }
 
     put_same(["t/sub/a", "t/sub/b"])
-    result = run_interrupted(() => on_disk(() => {
+    (result, _) = pause.run("t", () => on_disk(() => {
       io.rename("t/sub", "t/moved")
       if is_replaced { io.make_folders("t/sub") }
     })) else return
