@@ -232,17 +232,18 @@ test "after a kill, a power loss or a failing disk, no name is lost, and a rerun
 }
 
 test "what a run reported survives a power failure, on every disk in the tree" with scenarios {
+  // With files in 40 folders, the first disk is synced as a whole, which doesn't cover the other.
+  (folders, whole_disks) = each((1, 0), (40, 1))
   with_tool(() => {
     on_disk(() => io.make_folders("t/other"))
     main_host().edit_disk(disk => disk.mount("t/other"))
     on_disk(() => {
       for name in ["t/a", "t/b", "t/other/a", "t/other/b"] { put(name, "x") }
-
-      // A tree of up to 32 names is synced one name at a time, which would cover both disks anyway.
-      for index in 0..40 { put("t/empty/{index}", "") }
+      for index in 0..40 { put("t/empty/{index % folders}/{index}", "") }
     })
 
     expect run_command("t").exit_code == 0
+    expect FileControl.sync_filesystem.calls.size == whole_disks
     seed = each(0..10)
     main_host().edit_disk(disk => disk.restart(seed))
     expect are_joined("t/b", "t/a")
@@ -1173,7 +1174,7 @@ fn Drawn.bytes(self) -> Text {
 
 fn Drawn.spare(self, index: Int) -> Text { "{@spot.folder}/.samefile-{index.hex(16)}.spare" }
 
-// What the ticket's words make of a file.
+// Whether a run should examine the file, or else why not. It shares no code with the program.
 fn Drawn.fate(self, chosen: Chosen) -> Str {
   is_found = [@spot, @more else @spot].map(
     spot => spot != :outside and not (chosen.excludes and spot == :live)
@@ -1317,7 +1318,7 @@ test "folders that are given one by one are covered just as they are by way of t
 // A kind of file system that can't be synced as a whole.
 const fuse = 0x6573_5546
 
-test "what's left out isn't opened even to be synced, on a disk that syncs a name at a time"
+test "what's left out isn't opened even to be synced, on a disk that can't be synced as a whole"
     with Fs, Disk, FileInfo, FileControl = FakeDisk.new(), Report = Printer.new() {
   for name in ["t/a", "t/b", "t/live/x"] { put(name, "same") }
   put("t/small", "x")

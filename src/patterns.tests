@@ -30,7 +30,7 @@ expect Pattern.read("") is none
 expect matches("a?b", system.decode_file_name(['a', 0xff, 'b']))
 expect not matches("{"*a".repeat(50)}*b", "a".repeat(255))
 
-// The ticket's words, a character at a time.
+// What README.md says a pattern matches, worked out a character at a time.
 fn model_matches(pattern: [Char], path: [Char]) -> Bool {
   first = pattern.first() else return path.is_empty()
   is_in_name = not path.is_empty() and path[0] != '/'
