@@ -1,6 +1,5 @@
 // These tests run the real main on a simulated machine.
 import file_details
-import sim
 import system { FakeDisk }
 import unix { FileInfo }
 import server/scenarios {
@@ -8,13 +7,15 @@ import server/scenarios {
 }
 import ./odd_disk { OddDisk }
 import ./trees { link, put, read, stat }
-
-fn with_tool(scene: fn()) { scenarios.run(main, autostart: false, scene) }
-
-// Runs `f` with the simulated machine's disk.
-fn on_disk<R>(f: fn() -> R fails io.Error) -> R {
-  main_host().run_function(() => f() catch e { panic("{e}") })
+import ./runs/helpers {
+  are_joined, copies, expect_copies_are_intact, expect_copies_are_joined, expect_refusal,
+  expect_report, files_in_tree, leftover_name, nothing_examined, on_disk, put_copies, put_same,
+  spare_paths, statuses_in_tree, total_freed,
 }
+import ./runs/pauses { Pause, at_each_pause }
+
+// Plays `scene` on a simulated machine, where `run_command` runs the real main.
+pub fn with_tool(scene: fn()) { scenarios.run(main, autostart: false, scene) }
 
 fn put_projects() {
   for name in ["t/a", "t/b/b", "t/c", "t/d"] { put(name, List.filled(8192, u8(1))) }
@@ -98,12 +99,6 @@ test "a run that can't start exits with 2" with scenarios {
   })
 }
 
-fn files_in_tree() -> List<Text> {
-  on_disk(() => {
-    io.walk("t", _ => true).filter(entry => entry.stat.kind == :file).map(entry => entry.name)
-  })
-}
-
 test "a leftover spare name is removed only if its bytes have another name" with scenarios {
   with_tool(() => {
     on_disk(() => {
@@ -184,10 +179,6 @@ test "reruns add no spare names, whichever can't be removed, and all that can be
   expect_joined(planned)
 }
 
-fn spare_paths() -> List<Text> {
-  io.walk("t", _ => true).map(entry => "t/{entry.name}").filter(path => path.ends_with(".spare"))
-}
-
 fn expect_joined(planned: Map<Text, Planned>) {
   for name, file in planned {
     for other_name, other in planned {
@@ -195,27 +186,6 @@ fn expect_joined(planned: Map<Text, Planned>) {
       expect trees.are_joined(name, other_name) == is_copy
     }
   }
-}
-
-const copies: List<Text> = ["t/a", "t/a2", "t/sub/b", "t/sub/b2"]
-
-fn put_copies() {
-  for name in ["t/a", "t/sub/b"] {
-    put(name, "precious")
-    link(name, "{name}2")
-  }
-
-  io.sync_tree("t")
-}
-
-fn expect_copies_are_intact() {
-  expect on_disk(() => copies.map(name => read(name))).all(bytes => bytes == "precious".bytes)
-}
-
-fn expect_copies_are_joined() {
-  expect_copies_are_intact()
-  expect copies.all(name => are_joined(name, "t/a"))
-  expect files_in_tree().map(name => "t/{name}") == copies
 }
 
 test "after a kill, a power loss or a failing disk, no name is lost, and a rerun finishes"
@@ -253,50 +223,6 @@ test "what a run reported survives a power failure, on every disk in the tree" w
   })
 }
 
-// A moment in a run, which is just before one of its file operations.
-type Pause { operation: Int, was_reached: Bool = false }
-
-// Plays `scene` once for each file operation of the run that it pauses, and a last time in which
-// the run ends first. Each time has a new machine.
-fn at_each_pause(scene: fn(edit Pause)) {
-  for operation in 1..1000 {
-    Log.line("pausing before file operation {operation}")
-    var pause = Pause { operation }
-    with_tool(() => scene(edit pause))
-    if not pause.was_reached {
-      expect operation > 21  // Even the smallest of these runs has more than 20.
-      return
-    }
-  }
-
-  panic("the run never ended")
-}
-
-fn Pause.during<A, B>(
-  edit self,
-  work: concurrent fn() -> A,
-  meanwhile: concurrent fn() -> B,
-) -> (A, B?) {
-  (result, seen) = sim.pause_at_file_operation(@operation, 1m, work, _ => meanwhile())
-  @was_reached = seen is not none
-  (result, seen)
-}
-
-// Runs the tool, and calls `meanwhile` while it's paused. Returns both results, or none if the run
-// ended before the pause.
-fn Pause.run<R>(edit self, arguments: Str, meanwhile: concurrent fn() -> R) -> (CommandResult, R)? {
-  (result, seen) = @during(() => run_command(arguments), meanwhile)
-  (result, try seen)
-}
-
-// Runs the tool, and sends it `signal` if it comes to the pause.
-fn Pause.send(edit self, arguments: Str, signal: unix.SignalKind) -> CommandResult {
-  process = scenarios.start_command(arguments)
-  (code, _) = @during(() => process.wait_for_exit(1h), () => process.signal(signal))
-  exit_code = code else panic("the run never ended")
-  CommandResult { exit_code, stdout: process.stdout(), stderr: process.stderr() }
-}
-
 test "every name has its bytes at every moment" with scenarios {
   supports_swaps = each(true, false)
   at_each_pause(pause => {
@@ -305,12 +231,6 @@ test "every name has its bytes at every moment" with scenarios {
     _ = pause.run("t", expect_copies_are_intact)
     expect_copies_are_joined()
   })
-}
-
-fn total_freed(result: CommandResult) -> Int {
-  words = (result.stdout.lines().last() else "").words().list()
-  at = words.find("freed") else panic("the report has no total")
-  words[at + 1].to_int() else panic("the total isn't a small number")
 }
 
 test "a file that's saved during a run keeps its new bytes, and the other its old" with scenarios {
@@ -529,36 +449,6 @@ test "a signal leaves no spare name, and a report of what was done" with scenari
   })
 }
 
-fn put_same(names: [Text], contents: Str = "same\n") {
-  on_disk(() => for name in names { put(name, contents) })
-}
-
-fn are_joined(first: Str, second: Str) -> Bool { on_disk(() => trees.are_joined(first, second)) }
-
-// Expects this report from a dry run, and then from a real one.
-fn expect_report(arguments: Str, stdout: Str) {
-  forecast = stdout.replace(", freed", ", would free")
-  expect run_command("-n {arguments}") == CommandResult { stdout: forecast }
-  expect run_command(arguments) == CommandResult { stdout }
-}
-
-fn expect_refusal(arguments: Str, reason: Str) {
-  statuses = on_disk(statuses_in_tree)
-  for option in ["", "-n"] {
-    result = run_command("{option} {arguments}")
-    expect result.exit_code == 2 and result.stdout == "" and result.stderr.contains(reason)
-  }
-
-  expect on_disk(statuses_in_tree) == statuses
-}
-
-fn statuses_in_tree() -> List<(Text, Int, Int, system.FileTime)> {
-  io.walk("t", _ => true).map(entry => {
-    seen = stat("t/{entry.name}")
-    (entry.name, seen.inode, seen.links, seen.changed)
-  })
-}
-
 test "several folders make one tree, and each path starts with its folder" with scenarios {
   with_tool(() => {
     put_same(["t/a/x", "t/b/x", "t/c/x", "t/d/x"])
@@ -707,8 +597,6 @@ test "no fault loses a name in any of several folders, and a rerun finishes" wit
     expect names.all(name => are_joined(name, "t/a/x")) and files_in_tree().size == 3
   })
 }
-
-const nothing_examined = "total: 0 files examined, 0 groups, 0 new links, freed 0 bytes\n"
 
 test "--min-size leaves out shorter files" with scenarios {
   with_tool(() => {
@@ -1554,8 +1442,6 @@ test "a signal leaves a summary of what was done" with scenarios {
 
   expect stopped_midway > 0
 }
-
-const leftover_name = ".samefile-0123456789abcdef.spare"
 
 test "a leftover name of a file outside the tree is removed, and nothing is joined to it"
     with scenarios {
