@@ -5,7 +5,6 @@ import unix { FileInfo }
 import server/scenarios {
   CommandResult, check_concurrent, main_host, read_file, run_command, write_file,
 }
-import ./odd_disk { OddDisk }
 import ./trees { link, put, read, stat }
 import ./runs/helpers {
   are_joined, copies, expect_copies_are_intact, expect_copies_are_joined, expect_refusal,
@@ -97,95 +96,6 @@ test "a run that can't start exits with 2" with scenarios {
     expect run_command("").exit_code == 2
     expect run_command("--help").stdout.contains("usage")
   })
-}
-
-test "a leftover spare name is removed only if its bytes have another name" with scenarios {
-  with_tool(() => {
-    on_disk(() => {
-      put("t/a", "x")
-      link("t/a", "t/.samefile-0000000000000001.spare")
-      put("t/sub/.samefile-0000000000000002.spare", "x")
-      put("t/.samefile-0000000000000003.spare", "only here")
-      link("t/a", "t/.samefile-mine.spare")
-    })
-
-    expect run_command("-n t").exit_code == 0 and files_in_tree().size == 5
-    result = run_command("t")
-    expect result.exit_code == 1 and result.stderr.contains("3.spare: an earlier run left this")
-    expect files_in_tree() == [".samefile-0000000000000003.spare", ".samefile-mine.spare", "a"]
-  })
-}
-
-test "an append-only folder doesn't gain a spare name for each copy in each run"
-    with Fs, Disk, FileInfo, FileControl = FakeDisk.new(), Report = Printer.new() {
-  for name in ["t/a", "t/archive/b", "t/archive/c", "t/archive/d"] { put(name, "x") }
-  file_details.chmod("t/archive", 0o1755)
-  with FileControl = OddDisk { protected_users: [0] } {
-    for _ in 0..2 { join_folders(["t"]) }
-  }
-
-  expect io.list_names("t/archive") is [_, "b", "c", "d"]
-}
-
-// A test's generated random numbers often repeat, which a spare name's 62 real bits don't.
-type Counter { count: Int = 0 }
-
-Counter is Random {
-  fn below(edit self, n: Int) -> Int {
-    @count += 1
-    @count % n
-  }
-
-  forward bytes
-}
-
-type FolderNumber = Int where 0 <= it <= 3
-data Planned { folder: FolderNumber, is_root: Bool, is_short: Bool }
-
-fn Planned.user(self) -> Int {
-  if @is_root { 0 } else { 7 }
-}
-
-// Nothing says beforehand that a folder will keep a spare name, so the first can't be avoided.
-test "reruns add no spare names, whichever can't be removed, and all that can be joined is" (
-  plan: List<Planned>,
-  is_append_only: Bool,
-)
-    with Fs, Disk, FileInfo, FileControl = FakeDisk.new(),
-      Report = Printer.new(),
-      Random = Counter {} {
-  for folder in 0..=3 { io.make_folders("t/{folder}") }
-  for folder in [0, 2] { file_details.chmod("t/{folder}", 0o1777) }
-  var planned = Map<Text, Planned>()
-  for index, file in plan.first_items(16) {
-    planned["t/{file.folder}/{index}"] = file
-    put("t/{file.folder}/{index}", if file.is_short { "x" } else { "xx" }, user: file.user())
-  }
-
-  protected: List<Int> = if is_append_only { [0, 7] } else { [7] }
-  with FileControl = OddDisk { protected_users: protected } {
-    join_folders(["t"])
-    left = spare_paths()
-    expect Set.of(left.map(path => (path.cut_last('/').0, stat(path).user))).size == left.size
-    join_folders(["t"])
-    expect spare_paths() == left
-  }
-
-  expect_joined(planned.filter((_, file) => file.folder % 2 == 1 or not protected.has(file.user())))
-
-  // Now every name can be removed.
-  join_folders(["t"])
-  expect spare_paths() == []
-  expect_joined(planned)
-}
-
-fn expect_joined(planned: Map<Text, Planned>) {
-  for name, file in planned {
-    for other_name, other in planned {
-      is_copy = (file.is_root, file.is_short) == (other.is_root, other.is_short)
-      expect trees.are_joined(name, other_name) == is_copy
-    }
-  }
 }
 
 test "after a kill, a power loss or a failing disk, no name is lost, and a rerun finishes"
@@ -1443,152 +1353,6 @@ test "a signal leaves a summary of what was done" with scenarios {
   expect stopped_midway > 0
 }
 
-test "a leftover name of a file outside the tree is removed, and nothing is joined to it"
-    with scenarios {
-  with_tool(() => {
-    put_same(["p/live/x", "p/2020/x"])
-    on_disk(() => link("p/live/x", "p/2020/{leftover_name}"))
-    expect_report("p/2020", "total: 2 files examined, 0 groups, 0 new links, freed 0 bytes\n")
-    expect not are_joined("p/live/x", "p/2020/x")
-    expect on_disk(() => io.list_names("p/2020")) == ["x"]
-  })
-}
-
-test "a leftover file is joined to a real one and removed, even if it's the older" with scenarios {
-  with_tool(() => {
-    put_same(["t/{leftover_name}", "t/x"])
-    expect_report(
-      "t",
-      """
-        group 1: size 5 bytes, freed 512 bytes
-          keep  x
-          link  {leftover_name}
-        total: 2 files examined, 1 group, 1 new link, freed 512 bytes
-
-        """,
-    )
-
-    expect_report(
-      "--exclude '.samefile-*' t",
-      """
-        left out: 0 excluded, 0 too small, 0 too new, 0 linked elsewhere
-        total: 1 file examined, 0 groups, 0 new links, freed 0 bytes
-
-        """,
-    )
-  })
-}
-
-test "a summary gives a leftover file's space to its FOLDER" with scenarios {
-  with_tool(() => {
-    put_same(["p/2019/{leftover_name}", "p/2020/x", "p/2020/y"])
-    expect_report(
-      "--summary p/2019 p/2020",
-      """
-        folder p/2019: 1 new link, freed 512 bytes
-        folder p/2020: 1 new link, freed 512 bytes
-        total: 3 files examined, 1 group, 2 new links, freed 1,024 bytes (1.0 KiB)
-
-        """,
-    )
-  })
-}
-
-fn kept_line(path: Str) -> Text {
-  "samefile: {path}: an earlier run left this, and it was kept because it has no other name\n"
-}
-
-test "leftover files that only match each other are kept and reported" with scenarios {
-  with_tool(() => {
-    names: List<Text> = [leftover_name, ".samefile-1123456789abcdef.spare"]
-    put_same(names.map(name => "t/{name}"))
-    expect run_command("t") == CommandResult {
-      exit_code: 1,
-      stdout: "total: 2 files examined, 0 groups, 0 new links, freed 0 bytes, 2 problems\n",
-      stderr: names.map(name => kept_line(name)).join(""),
-    }
-
-    expect files_in_tree() == names
-  })
-}
-
-test "a leftover file that matches nothing doesn't hold up the others" with scenarios {
-  with_tool(() => {
-    on_disk(() => put("t/{leftover_name}", "lone\n"))
-    put_same(["t/x", "t/y"])
-    stdout = """
-      group 1: size 5 bytes, freed 512 bytes
-        keep  x
-        link  y
-      total: 3 files examined, 1 group, 1 new link, freed 512 bytes, 1 problem
-
-      """
-
-    expect run_command("t")
-      == CommandResult { exit_code: 1, stdout, stderr: kept_line(leftover_name) }
-  })
-}
-
-// The names that a file has after some runs were killed. The two kinds have the same samples.
-type SpareCount = Int where 0 <= it <= 2
-data Remains { has_real_name: Bool, spares: SpareCount, has_outside_name: Bool, kind: Bool }
-
-fn Remains.spare_names(self, index: Int) -> List<Text> {
-  List.filled_by(@spares, number => ".samefile-{(index * 2 + number).hex(16)}.spare")
-}
-
-test "whatever kills left behind, only real files survive, and only unmatched leftovers stay" (
-  plan: List<Remains>,
-) with scenarios {
-  with_tool(() => {
-    files = plan.filter(file => file.has_real_name or file.spares > 0).first_items(6)
-    inodes = on_disk(() => {
-      io.make_folders("t")
-      List.filled_by(files.size, index => {
-        file = files[index]
-        put("outside/{index}", trees.marked(16_384, if file.kind { 4096 } else { 4097 }))
-        if file.has_real_name { link("outside/{index}", "t/{index}") }
-        for name in file.spare_names(index) { link("outside/{index}", "t/{name}") }
-        inode = stat("outside/{index}").inode
-        if not file.has_outside_name { io.remove("outside/{index}") }
-        inode
-      })
-    })
-
-    forecast = run_command("-n t")
-    result = run_command("t")
-    expect forecast.stdout.replace("would free", "freed").cut_text("total: ").0
-      == result.stdout.cut_text("total: ").0
-    expect result.stdout.contains("total: {files.size.with_noun("file", "files")} examined")
-
-    names = files_in_tree()
-    var kept = List<Text>()
-    for index, file in files {
-      has_real_copy = files.any(other => other.has_real_name and other.kind == file.kind)
-      is_only_here = not file.has_real_name and not file.has_outside_name
-      left = file.spare_names(index).filter(name => names.has(name))
-      expect left.size == if is_only_here and not has_real_copy { 1 } else { 0 }
-      kept.append(left)
-      for name in file.spare_names(index) {
-        expect result.stdout.contains(name) == (is_only_here and has_real_copy)
-      }
-
-      if file.has_real_name {
-        expect inodes.find(on_disk(() => stat("t/{index}").inode)) is some(survivor)
-          and files[survivor].has_real_name
-        for at, other in files {
-          if other.has_real_name {
-            expect are_joined("t/{index}", "t/{at}") == (other.kind == file.kind)
-          }
-        }
-      }
-    }
-
-    expect result.stderr == kept.map(name => kept_line(name)).join("")
-    expect result.exit_code == if kept.is_empty() { 0 } else { 1 }
-  })
-}
-
 // FakeDisk doesn't enforce other users' modes, so the file is denied once it's been scanned.
 test "an unreadable file that's no candidate is no problem, and the new link is synced"
     with Fs, Disk, FileInfo, FileControl = FakeDisk.new(), Report = Printer.new() {
@@ -1603,14 +1367,16 @@ test "an unreadable file that's no candidate is no problem, and the new link is 
 
 // Does a real run's work on the test's own disk, so that the test can change what that disk answers
 // and read its calls. It calls `after_scan` between the scan and the joining.
-fn join_folders(folders: [Text], scope: Scope = Scope {}, after_scan: fn() = do_nothing) {
+pub fn join_folders(folders: [Text], scope: Scope = Scope {}, after_scan: fn() = do_nothing) {
   tops = trees.open_to_edit(folders)
   tree = scan.scan(tops, scope)
   after_scan()
   join_tree(tops, tree, is_dry_run: false)
 }
 
-fn do_nothing() {}
+pub fn do_nothing() {}
+
+type ProjectNumber = Int where 0 <= it <= 3
 
 // What a project may hold. `scattered` is a copy in each of 40 folders, and `clutter` is 40 files
 // that have none.
@@ -1619,7 +1385,7 @@ type Holding = one_copy | extra_spare | unreadable | scattered | clutter
 const projects: List<Text> = ["0", "1", "2", "mounted"]
 
 // Fills the projects in `top`, and syncs them. Returns the files that are to be unreadable.
-fn put_holdings(top: Str, plan: [(FolderNumber, Holding)]) -> List<Text> {
+fn put_holdings(top: Str, plan: [(ProjectNumber, Holding)]) -> List<Text> {
   var unreadable = List<Text>()
   for index, (number, holding) in plan.first_items(8) {
     folder = "{top}/{projects[number]}"
@@ -1645,7 +1411,7 @@ fn put_holdings(top: Str, plan: [(FolderNumber, Holding)]) -> List<Text> {
 fn inodes_in_tree() -> List<(Text, Int)> { statuses_in_tree().map(each => (each.0, each.1)) }
 
 test "on any tree, a power failure undoes nothing that a run did, and nothing is wrongly blamed" (
-  plan: List<(FolderNumber, Holding)>,
+  plan: List<(ProjectNumber, Holding)>,
   is_one_by_one: Bool,
   is_fuse: Bool,
 ) with Fs, Disk, FileInfo, FileControl = FakeDisk.new(), Report = Printer.new() {
@@ -1688,7 +1454,7 @@ test "many FOLDERs don't cost a sync each"
 }
 
 test "on any tree, a run syncs as often however its folders are given, and no disk twice" (
-  plan: List<(FolderNumber, Holding)>,
+  plan: List<(ProjectNumber, Holding)>,
   is_fuse: Bool,
 ) with Fs, Disk, FileInfo, FileControl = FakeDisk.new(), Report = Printer.new() {
   for top in ["whole", "parts"] {
