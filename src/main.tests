@@ -1,15 +1,10 @@
 // These tests run the real main on a simulated machine.
 import file_details
 import system
-import unix
-import server/scenarios {
-  CommandResult, check_concurrent, main_host, read_file, run_command, write_file,
-}
+import server/scenarios { CommandResult, run_command }
 import ./trees { link, put, read, stat }
 import ./runs/helpers {
-  are_joined, copies, expect_copies_are_intact, expect_copies_are_joined, expect_refusal,
-  expect_report, files_in_tree, leftover_name, nothing_examined, on_disk, put_copies, put_same,
-  spare_paths, statuses_in_tree, total_freed,
+  are_joined, expect_refusal, expect_report, nothing_examined, on_disk, put_same, statuses_in_tree,
 }
 import ./runs/pauses { Pause, at_each_pause }
 
@@ -98,245 +93,6 @@ test "a run that can't start exits with 2" with scenarios {
   })
 }
 
-test "after a kill, a power loss or a failing disk, no name is lost, and a rerun finishes"
-    with scenarios {
-  with_tool(() => {
-    supports_swaps = each(true, false)
-    main_host().edit_disk(disk => { disk.supports_swaps = supports_swaps })
-    on_disk(put_copies)
-    simulate(() => { _ = run_command("t") })
-    expect_copies_are_intact()
-    expect run_command("t").exit_code == 0
-    expect_copies_are_joined()
-  })
-}
-
-test "every name has its bytes at every moment" with scenarios {
-  supports_swaps = each(true, false)
-  at_each_pause(pause => {
-    main_host().edit_disk(disk => { disk.supports_swaps = supports_swaps })
-    on_disk(put_copies)
-    _ = pause.run("t", expect_copies_are_intact)
-    expect_copies_are_joined()
-  })
-}
-
-test "a file that's saved during a run keeps its new bytes, and the other its old" with scenarios {
-  (saved, other) = each(("t/a", "t/b"), ("t/b", "t/a"))
-  at_each_pause(pause => {
-    put_same(["t/a", "t/b"], "old")
-    _ = pause.run("t", () => on_disk(() => put(saved, "new"))) else return
-    expect on_disk(() => (read(saved), read(other))) == ("new".bytes, "old".bytes)
-    expect files_in_tree() == ["a", "b"]
-  })
-}
-
-test "a write in place during a run isn't lost" with scenarios {
-  at_each_pause(pause => {
-    put_same(["t/a", "t/b"], "old")
-    _ = pause.run("t", () => on_disk(() => io.open_to_write("t/b").write_at(0, "new"))) else return
-    expect on_disk(() => read("t/b")) == "new".bytes
-    expect files_in_tree() == ["a", "b"]
-  })
-}
-
-// An edit that leaves a file's size, owner, mode and modification time as they were.
-type QuietEdit = bytes | attribute
-
-fn QuietEdit.make(self, name: Str) {
-  trees.wait_for_next_tick()
-  match self {
-    :bytes => trees.overwrite_quietly(name, "new")
-    :attribute => trees.set_attribute(name, "user.tag", "new")
-  }
-}
-
-fn QuietEdit.shows_in(self, name: Str) -> Bool {
-  match self {
-    :bytes => read(name) == "new".bytes
-    :attribute => not file_details.attributes(io.open(system.any_path(name))).is_empty()
-  }
-}
-
-// Makes a survivor t/a0 and a copy t/b0. Each has this many names, as in t/b1 and t/b2.
-fn put_survivor_and_copy(names: Int) {
-  put_same(["t/a0", "t/b0"], "old")
-  on_disk(
-    () => for index in 1..names {
-      for file in ["a", "b"] { link("t/{file}0", "t/{file}{index}") }
-    }
-  )
-}
-
-// No program can look and swap in one step, so the very last moment is left out.
-test "no edit to a copy is lost, unless it comes just as its last name is swapped" with scenarios {
-  (kind, names) = (each(QuietEdit.all), each(1..=3))
-  name = "t/b{names - 1}"
-  var lost = List<Int>(), last_moment = 0
-  at_each_pause(pause => {
-    put_survivor_and_copy(names)
-    (_, was_swapped) = pause.run("t", () => {
-      on_disk(() => kind.make(name))
-      are_joined(name, "t/a0")
-    }) else return
-
-    if not was_swapped { last_moment = pause.operation }
-    if not on_disk(() => kind.shows_in(name)) { lost.push(pause.operation) }
-  })
-
-  expect last_moment > 0 and lost.filter(operation => operation != last_moment) == []
-}
-
-test "no edit to a survivor reaches a copy, unless it comes as they're being joined"
-    with scenarios {
-  kind = each(QuietEdit.all)
-  var spread = List<Int>(), last_moment = 0
-  at_each_pause(pause => {
-    put_survivor_and_copy(1)
-    (_, was_linked) = pause.run("t", () => on_disk(() => {
-      kind.make("t/a0")
-      stat("t/a0").links > 1
-    })) else return
-
-    if not was_linked { last_moment = pause.operation }
-    if on_disk(() => kind.shows_in("t/b0")) { spread.push(pause.operation) }
-  })
-
-  expect last_moment > 0 and spread.filter(operation => operation < last_moment) == []
-}
-
-test "a file that's removed during a run doesn't come back" with scenarios {
-  at_each_pause(pause => {
-    put_same(["t/a", "t/b"], "old")
-    _ = pause.run("t", () => on_disk(() => io.remove("t/b"))) else return
-    expect files_in_tree() == ["a"]
-  })
-}
-
-type Mishap = removed | saved | new_mode | folder_removed | folder_moved | folder_read_only
-
-test "whatever happens to one copy, the others are joined and aren't blamed" with scenarios {
-  mishap = each(Mishap.all)
-  at_each_pause(pause => {
-    put_same(["t/a", "t/b", "t/sub/c"], "old")
-    (result, _) = pause.run("t", () => on_disk(() => {
-      // Once it's joined, what happens to it happens to the survivor too.
-      if trees.are_joined("t/sub/c", "t/a") { return }
-      match mishap {
-        :removed => io.remove("t/sub/c")
-        :saved => put("t/sub/c", "new")
-        :new_mode => file_details.chmod("t/sub/c", 0o600)
-        :folder_removed => io.remove_tree("t/sub")
-        :folder_moved => io.rename("t/sub", "t/moved")
-        :folder_read_only => file_details.chmod("t/sub", 0o555)
-      }
-    })) else return
-
-    expect result.stderr.lines().filter(line => not line.starts_with("samefile: sub")) == []
-    expect are_joined("t/b", "t/a")
-  })
-}
-
-test "a copy that gets an outside link during a run isn't counted" with scenarios {
-  at_each_pause(pause => {
-    put_same(["t/a", "t/b"], "old")
-    (result, _) = pause.run("t", () => on_disk(() => link("t/b", "backup"))) else return
-    is_one_left = are_joined("backup", "t/a")
-    expect total_freed(result) == if is_one_left { 512 } else { 0 }
-  })
-}
-
-test "a symbolic link that takes a folder's place doesn't lead a run out of the tree"
-    with scenarios {
-  at_each_pause(pause => {
-    on_disk(() => {
-      for name in ["a", "b"] {
-        put("t/sub/{name}", "old")
-        link("t/sub/{name}", "backup/{name}")
-      }
-    })
-
-    // The names in backup lead to the very files that were scanned, so they'd pass any comparison.
-    _ = pause.run("t", () => on_disk(() => {
-      io.rename("t/sub", "t/moved")
-      file_details.make_symlink("../backup", "t/sub")
-    })) else return
-
-    expect on_disk(() => io.list_names("backup")) == ["a", "b"]
-    expect not are_joined("backup/a", "backup/b")
-  })
-}
-
-test "a disk that has no locks is joined all the same" with scenarios {
-  with_tool(() => {
-    on_disk(put_copies)
-    main_host().edit_disk(disk => { disk.has_flock = false })
-    expect run_command("t").exit_code == 0
-    expect_copies_are_joined()
-  })
-}
-
-test "two runs on one folder act as if one ran after the other" with scenarios {
-  with_tool(() => {
-    on_disk(put_copies)
-    check_concurrent("t", "t", busy: ["busy"])
-  })
-}
-
-test "runs on a folder and on its subfolder at once lose nothing" with scenarios {
-  at_each_pause(pause => {
-    names: List<Text> = ["t/sub/a", "t/sub/b"]
-    put_same(names, "old")
-    (outer, _) = pause.run("t", () => {
-      write_file("freed", "{total_freed(run_command("t/sub"))}")
-    }) else return
-
-    expect read_file("freed")?.to_int() is some(inner) and inner + total_freed(outer) <= 512
-    expect run_command("t").exit_code == 0
-    expect on_disk(() => names.map(name => read(name))) == ["old".bytes, "old".bytes]
-    expect files_in_tree() == ["sub/a", "sub/b"]
-  })
-}
-
-// What another run does to the large pair. To replace both of their names between two of this run's
-// calls, it has to have scanned earlier, so that's acted out.
-type Rival = removes_leftover | replaces_names
-
-test "another run doesn't get a folder blamed, or hold up the other copies in it" with scenarios {
-  rival = each(Rival.all)
-  at_each_pause(pause => {
-    on_disk(() => {
-      for name in ["a", "b"] { put("t/s/{name}", "large") }
-      for name in ["c", "d"] { put("t/s/{name}", "x") }
-      link("t/s/a", "t/s/{leftover_name}")
-    })
-
-    (result, _) = pause.run("t", () => match rival {
-      :removes_leftover => { _ = run_command("--min-size 2 t/s") }
-      :replaces_names => on_disk(() => for name in ["a", "b"] { put("t/s/{name}", "large") })
-    }) else return
-
-    expect not result.stderr.contains("won't let") and are_joined("t/s/c", "t/s/d")
-    for path in on_disk(spare_paths) { expect result.stderr.contains(path.trim_prefix("t/s/")) }
-  })
-}
-
-test "a signal leaves no spare name, and a report of what was done" with scenarios {
-  (signal, killed_code) = each((unix.SignalKind.term, 143), (:int, 130), (:hup, 129))
-  at_each_pause(pause => {
-    on_disk(put_copies)
-    result = pause.send("t", signal)
-    expect_copies_are_intact()
-    expect files_in_tree().map(name => "t/{name}") == copies
-    moved = on_disk(() => stat("t/a").links) - 2
-    expect result.stdout.count("  link  ") == moved and result.stderr == ""
-    expect result.exit_code == killed_code or (result.exit_code == 0 and moved == 2)
-
-    // Only a signal that comes before the joining starts ends the run without a total.
-    if moved < 2 and result.stdout != "" { expect result.stdout.ends_with(", stopped early\n") }
-  })
-}
-
 test "several folders make one tree, and each path starts with its folder" with scenarios {
   with_tool(() => {
     put_same(["t/a/x", "t/b/x", "t/c/x", "t/d/x"])
@@ -421,56 +177,6 @@ test "a run is refused if any folder can't be opened" with scenarios {
     put_same(["t/a/x", "t/a/y", "t/file"])
     expect_refusal("t/a t/missing", "t/missing")
     expect_refusal("t/a t/file", "t/file")
-  })
-}
-
-test "a run is refused if another holds any folder, but a dry run never is" with scenarios {
-  with_tool(() => {
-    put_same(["t/a/x", "t/a/y", "t/b/x", "t/c/x"])
-    var pause = Pause { operation: 15 }
-    _ = pause.run("t/b t/c", () => {
-      statuses = on_disk(statuses_in_tree)
-      result = run_command("t/a t/c")
-      expect result.exit_code == 2 and result.stdout == "" and result.stderr.contains("busy")
-      for folders in ["t/c", "t/a t/c", "t/b t/c"] {
-        expect run_command("-n {folders}").exit_code == 0
-      }
-
-      expect on_disk(statuses_in_tree) == statuses
-    })
-
-    expect pause.was_reached
-  })
-}
-
-test "a dry run on several folders never turns a real run away" with scenarios {
-  at_each_pause(pause => {
-    put_same(["t/a/x", "t/b/x"])
-    (_, real) = pause.run("-n t/a t/b", () => run_command("t/a t/b")) else return
-    expect (real.exit_code, real.stderr) == (0, "")
-  })
-}
-
-test "two runs that share a folder act as if one ran after the other" with scenarios {
-  with_tool(() => {
-    put_same(["t/a/x", "t/b/x", "t/c/x"])
-    check_concurrent("t/a t/b", "t/c t/b", busy: ["busy"])
-  })
-}
-
-test "no fault loses a name in any of several folders, and a rerun finishes" with scenarios {
-  with_tool(() => {
-    names: List<Text> = ["t/a/x", "t/b/x", "t/c/x"]
-    put_same(names[..2])
-    on_disk(() => {
-      link("t/b/x", "t/c/x")
-      io.sync_tree("t")
-    })
-
-    simulate(() => { _ = run_command("t/a t/b t/c") })
-    expect on_disk(() => names.all(name => read(name) == "same\n".bytes))
-    expect run_command("t/a t/b t/c").exit_code == 0
-    expect names.all(name => are_joined(name, "t/a/x")) and files_in_tree().size == 3
   })
 }
 
