@@ -6,7 +6,8 @@ import ./trees { link, put, read, stat }
 import ./runs/helpers {
   are_joined, expect_refusal, expect_report, nothing_examined, on_disk, put_same, statuses_in_tree,
 }
-import ./runs/pauses { Pause, at_each_pause }
+import ./runs/pauses { at_each_pause }
+import ./runs/projects { Project, put_in_projects }
 
 // Plays `scene` on a simulated machine, where `run_command` runs the real main.
 pub fn with_tool(scene: fn()) { scenarios.run(main, autostart: false, scene) }
@@ -270,55 +271,6 @@ test "a file that's left out isn't read, keeps its spare names, and is no proble
   })
 }
 
-test "a file that has a name in an excluded folder is left out" with scenarios {
-  with_tool(() => {
-    put_same(["t/a/x", "t/b/x", "t/c/x", "t/d/x"])
-    expect run_command("t/a t/b/").exit_code == 0
-    expect_report(
-      "--exclude /a t",
-      """
-        group 1: size 5 bytes, freed 512 bytes
-          keep  c/x
-          link  d/x
-        left out: 1 excluded, 0 too small, 0 too new, 1 linked elsewhere
-        total: 2 files examined, 1 group, 1 new link, freed 512 bytes
-
-        """,
-    )
-
-    expect_report(
-      "t/a t/b t/c",
-      """
-        group 1: size 5 bytes, freed 512 bytes
-          keep  t/c/x
-          link  t/a/x
-          link  t/b/x
-        total: 2 files examined, 1 group, 2 new links, freed 512 bytes
-
-        """,
-    )
-  })
-}
-
-test "a pattern matches a whole name at any depth, or with a slash a whole path" with scenarios {
-  with_tool(() => {
-    put_same(["t/2019/.lock", "t/2019/a.lock.txt", "t/2019/live/x", "t/2020/b.lock"])
-    put_same(["t/2020/live/c.lock", "t/2020/live/x", "t/old/2021/live/x"])
-    expect_report(
-      "--exclude '*.lock' --exclude '202?/live/' --exclude .git t",
-      """
-        group 1: size 5 bytes, freed 1,024 bytes (1.0 KiB)
-          keep  2019/a.lock.txt
-          link  2019/live/x
-          link  old/2021/live/x
-        left out: 3 excluded, 0 too small, 0 too new, 0 linked elsewhere
-        total: 3 files examined, 1 group, 2 new links, freed 1,024 bytes (1.0 KiB)
-
-        """,
-    )
-  })
-}
-
 test "each file is counted once, under the first reason that applies" with scenarios {
   with_tool(() => {
     put_same(["t/c", "t/d", "t/e"])
@@ -337,266 +289,6 @@ test "each file is counted once, under the first reason that applies" with scena
       )
     }
   })
-}
-
-test "an empty pattern is refused, and so is one with a slash that the scan never matches"
-    with scenarios {
-  with_tool(() => {
-    put_same(["t/2019/x", "t/2020/live/x"])
-    on_disk(() => link("t/2019/x", "t/.samefile-0000000000000001.spare"))
-    expect_refusal("--exclude '' t", "--exclude can't be empty")
-    for pattern in ["2020/lvie", "live/", "t/2020", "./2020", "/"] {
-      expect_refusal("--exclude /2019 --exclude {pattern} t", "--exclude {pattern} matches nothing")
-    }
-
-    expect_refusal("--exclude 2020 --exclude 2020/live t", "2020/live")
-    expect_refusal("--exclude t/2020/live t/2019 t/2020", "t/2020/live")
-    expect_refusal("--exclude live t/2020 t/2020/live", "overlap")
-  })
-}
-
-test "a name meets every pattern that matches it, below any folder" with scenarios {
-  with_tool(() => {
-    put_same(["t/live/x", "t/2020/live/x"])
-    expect_report(
-      "--exclude live --exclude /live --exclude 'l*/' --exclude live/ t/live/. t/2020",
-      """
-        left out: 1 excluded, 0 too small, 0 too new, 0 linked elsewhere
-        total: 1 file examined, 0 groups, 0 new links, freed 0 bytes
-
-        """,
-    )
-  })
-}
-
-test "a file with an outside link is only left out once something is excluded, in any folder"
-    with scenarios {
-  with_tool(() => {
-    put_same(["t/a/x", "t/a/y", "t/b/last"])
-    on_disk(() => link("t/a/x", "backup"))
-    expect run_command("--exclude last t/a t/b").stdout.contains(" 1 linked elsewhere")
-    expect not are_joined("t/a/x", "t/a/y")
-    expect run_command("--exclude absent t/a t/b").stdout.contains(" 0 linked elsewhere")
-    expect are_joined("t/a/x", "t/a/y")
-  })
-}
-
-test "excluded names of any kind are counted, and are no problem if they can't be read"
-    with scenarios {
-  with_tool(() => {
-    put_same(["t/a", "t/b", "t/no_folder/x", "t/no_folder/no_more", "t/no_file"])
-    on_disk(() => {
-      for name in ["no_folder", "no_file"] { file_details.chmod("t/{name}", 0) }
-      file_details.make_symlink("a", "t/no_link")
-      file_details.make_pipe("t/no_pipe", 0o644)
-    })
-
-    result = run_command("--exclude 'no_*' t")
-    expect result.exit_code == 0 and result.stderr == "" and are_joined("t/a", "t/b")
-    expect result.stdout.contains("left out: 4 excluded,")
-  })
-}
-
-test "a pattern excludes a folder that the shell names" with scenarios {
-  with_tool(() => {
-    put_same(["projects/2019/x", "projects/2020/x", "projects/live/x"])
-    expect_report(
-      "--exclude live projects/2019 projects/2020 projects/live",
-      """
-        group 1: size 5 bytes, freed 512 bytes
-          keep  projects/2019/x
-          link  projects/2020/x
-        left out: 1 excluded, 0 too small, 0 too new, 0 linked elsewhere
-        total: 2 files examined, 1 group, 1 new link, freed 512 bytes
-
-        """,
-    )
-
-    expect on_disk(() => stat("projects/live/x").links) == 1
-    expect run_command("-n projects/2019 projects/2020 projects/live") == CommandResult {
-      stdout: """
-        group 1: size 5 bytes, would free 512 bytes
-          keep  projects/2019/x
-          keep  projects/2020/x
-          link  projects/live/x
-        total: 2 files examined, 1 group, 1 new link, would free 512 bytes
-
-        """,
-    }
-
-    expect_report(
-      "--exclude '20?9' projects/2019/ projects/2020 projects/live",
-      """
-        left out: 1 excluded, 0 too small, 0 too new, 1 linked elsewhere
-        total: 1 file examined, 0 groups, 0 new links, freed 0 bytes
-
-        """,
-    )
-  })
-}
-
-test "an excluded FOLDER counts once, and the other's paths keep their prefix" with scenarios {
-  with_tool(() => {
-    put_same(["t/a/b/x", "t/a/x", "t/a/y", "t/b/b", "t/b/x"])
-    expect_report(
-      "--exclude b {each("", "--exclude 'b*'")} t/a t/b",
-      """
-        group 1: size 5 bytes, freed 512 bytes
-          keep  t/a/x
-          link  t/a/y
-        left out: 2 excluded, 0 too small, 0 too new, 0 linked elsewhere
-        total: 2 files examined, 1 group, 1 new link, freed 512 bytes
-
-        """,
-    )
-  })
-}
-
-test "if every FOLDER is excluded, nothing is examined or changed" with scenarios {
-  with_tool(() => {
-    put_same(["t/a", "t/b", "u/t/a"])
-    on_disk(() => link("t/a", "t/.samefile-0000000000000001.spare"))
-    statuses = on_disk(statuses_in_tree)
-    (folders, count) = each(("t", 1), ("t u/t", 2))
-    expect_report(
-      "--exclude t {folders}",
-      "left out: {count} excluded, 0 too small, 0 too new, 0 linked elsewhere\n{nothing_examined}",
-    )
-    expect on_disk(statuses_in_tree) == statuses
-  })
-}
-
-test "a FOLDER that ends in a dot has no name to match" with scenarios {
-  with_tool(() => {
-    put_same(["t/.hidden/x", "t/a", "t/b"])
-    expect_report(
-      "--exclude '.*' --exclude t {each("t/.", "t/.hidden/..")}",
-      """
-        group 1: size 5 bytes, freed 512 bytes
-          keep  a
-          link  b
-        left out: 1 excluded, 0 too small, 0 too new, 0 linked elsewhere
-        total: 2 files examined, 1 group, 1 new link, freed 512 bytes
-
-        """,
-    )
-  })
-}
-
-test "the parts of a FOLDER before its last are never matched" with scenarios {
-  with_tool(() => {
-    put_same(["live/a/x", "live/b/c/d/x", "live/b/x"])
-    expect_report(
-      "--exclude live --exclude c/d/x live/a live/b",
-      """
-        group 1: size 5 bytes, freed 512 bytes
-          keep  live/a/x
-          link  live/b/x
-        left out: 1 excluded, 0 too small, 0 too new, 0 linked elsewhere
-        total: 2 files examined, 1 group, 1 new link, freed 512 bytes
-
-        """,
-    )
-  })
-}
-
-test "a FOLDER that's a symbolic link is matched by the name that was typed" with scenarios {
-  with_tool(() => {
-    put_same(["t/live/x"])
-    on_disk(() => file_details.make_symlink("t/live", "current"))
-    expect run_command("--exclude current current/").stdout.contains("left out: 1 excluded,")
-    expect run_command("--exclude live current/").stdout.contains("left out: 0 excluded,")
-  })
-}
-
-test "a pattern with a slash matches neither a FOLDER nor what's in an excluded one"
-    with scenarios {
-  with_tool(() => {
-    put_same(["t/live/sub/x", "t/2020/x"])
-    folders = each("t/live", "t/2020 t/live")
-    pattern = each("live/", "/live", "t/live", "sub/x")
-    expect_refusal("--exclude live --exclude {pattern} {folders}", "{pattern} matches nothing")
-  })
-}
-
-test "an excluded FOLDER is still refused if it overlaps, can't be opened or is held"
-    with scenarios {
-  with_tool(() => {
-    put_same(["t/live/sub/x", "t/live/sub/y", "t/a/live"])
-    for folders in ["t/live t/live/sub", "t t/live", "t/live t/live/"] {
-      expect_refusal("--exclude live {folders}", "overlap")
-    }
-
-    for folder in ["t/missing/live", "t/a/live"] {
-      expect_refusal("--exclude live t/live {folder}", folder)
-    }
-
-    _lock = on_disk(() => io.lock("t/live/"))
-    for folders in ["t/live", "t/a t/live"] {
-      result = run_command("--exclude live {folders}")
-      expect result.exit_code == 2 and result.stdout == "" and result.stderr.contains("busy")
-    }
-  })
-}
-
-test "a file that gains the tree's first excluded name is left and reported" with scenarios {
-  with_tool(() => {
-    put_same(["t/x", "t/y"])
-    var pause = Pause { operation: 20 }
-    (result, _) = pause.run("--exclude live t", () => on_disk(() => {
-      trees.wait_for_next_tick()
-      link("t/x", "t/live/x")
-    })) else panic("the run ended before the pause")
-
-    expect (result.exit_code, result.stderr) == (1, "samefile: x: it changed during the run\n")
-    expect not are_joined("t/x", "t/y")
-  })
-}
-
-test "a pattern that never matches holds up no joining" with scenarios {
-  with_tool(() => {
-    put_same(["t/x", "t/y", "t/z"])
-    expect_report(
-      "--exclude live t",
-      """
-        group 1: size 5 bytes, freed 1,024 bytes (1.0 KiB)
-          keep  x
-          link  y
-          link  z
-        left out: 0 excluded, 0 too small, 0 too new, 0 linked elsewhere
-        total: 3 files examined, 1 group, 2 new links, freed 1,024 bytes (1.0 KiB)
-
-        """,
-    )
-  })
-}
-
-// It's tried at each file operation until an earlier group has been joined.
-test "a file that gains an excluded name before its turn gains no other, and loses none"
-    with scenarios {
-  (file, is_moved, has_live) = (each("t/c", "t/d"), each(true, false), each(true, false))
-  var tried = 0
-  at_each_pause(pause => {
-    put_same(["t/a", "t/b"], "first")
-    if has_live { put_same(["t/live/x"], "first") }
-    put_same(["t/c", "t/d"], "second")
-    on_disk(() => for name in ["t/c", "t/d"] { link(name, "{name}2") })
-    inode = on_disk(() => stat(file).inode)
-    (_, was_early) = pause.run("--exclude live t", () => on_disk(() => {
-      if stat("t/a").links > 1 { return false }
-      trees.wait_for_next_tick()
-      link("{file}2", "t/live/new")
-      if is_moved { io.remove(system.any_path("{file}2")) }
-      true
-    })) else return
-
-    if not was_early { return }
-    tried += 1
-    expect on_disk(() => (stat(file).inode, stat(file).links))
-      == (inode, if is_moved { 2 } else { 3 })
-  })
-
-  expect tried > 20
 }
 
 // A run is given the first three, with `live` excluded or not.
@@ -695,76 +387,6 @@ test "on any tree, a run joins all that it covers and touches nothing else" (
         }
       }
     }
-  })
-}
-
-table Project | folder: Str {
-  hidden      | ".live"
-  older       | "2019"
-  newer       | "2020"
-  live        | "live"
-}
-
-table Wildcard | pattern: Str {
-  word         | "live"
-  ending       | "*ive"
-  year         | "20?9"
-  years        | "2*"
-  dotted       | ".*"
-  file         | "1"
-  all          | "*"
-}
-
-// What's typed before and after a folder's path.
-table Spelling | before: Str        | after: Str {
-  plain        | ""                 | ""
-  slashes      | "./"               | "//"
-  absolute     | "/here/"           | "/"
-  detour       | "2019/live/../../" | ""
-}
-
-// Each project is in `top` if it's given, and otherwise outside it. Returns the names of each file.
-fn put_in_projects(top: Str, given: [Project], files: [(Project, Project?)]) -> List<List<Text>> {
-  folders = Map.of(Project.all, project => {
-    (project, "{top}{if given.has(project) { "" } else { "-outside" }}/{project.folder}")
-  })
-
-  for _, folder in folders { io.make_folders(system.any_path(folder)) }
-  var names = List<List<Text>>()
-  for index, (home, other) in files {
-    names.push(["{folders[home]}/{index}"])
-    put(names[index][0], "same")
-    if other is some(project) {
-      names[index].push("{folders[project]}/{index}b")
-      link(names[index][0], names[index][1])
-    }
-  }
-
-  names
-}
-
-test "folders that are given one by one are covered just as they are by way of their parent" (
-  first: Project,
-  others: List<Project>,
-  files: List<(Project, Project?)>,
-  wildcards: List<Wildcard>,
-  spelling: Spelling,
-) with scenarios {
-  with_tool(() => {
-    given = Project.all.filter(project => project == first or others.has(project))
-    options = wildcards.first_items(2).map(each => "--exclude '{each.pattern}'").join(" ")
-    folders = given.map(project => "{spelling.before}parts/{project.folder}{spelling.after}")
-    on_disk(() => io.make_folders("2019/live"))
-
-    outcomes = [("whole", "whole/."), ("parts", folders.join(" ")[..])].map(((top, operands)) => {
-      names =
-        on_disk(() => put_in_projects(top, given, files.first_items(8))).flat_map(each => each)
-      result = run_command("{options} {operands}")
-      summary = result.stdout.lines().filter(line => not line.starts_with("  ")).join("\n")
-      (result.exit_code, summary, on_disk(() => names.map(name => stat(name).links)))
-    })
-
-    expect outcomes[0].0 == 0 and outcomes[1] == outcomes[0]
   })
 }
 
