@@ -24,6 +24,36 @@ test "a pattern matches a whole name at any depth, or with a slash a whole path"
   })
 }
 
+test "a pattern may start with a dash, and a later run joins what it left out" with scenarios {
+  with_tool(() => {
+    put_same(["t/a/x", "t/c/-old", "t/c/x", "t/d/x"])
+    on_disk(() => link("t/a/x", "t/b/x"))
+    expect_report(
+      "--exclude=-old t/c t/d",
+      """
+        group 1: size 5 bytes, freed 512 bytes
+          keep  t/c/x
+          link  t/d/x
+        left out: 1 excluded, 0 too small, 0 too new, 0 linked elsewhere
+        total: 2 files examined, 1 group, 1 new link, freed 512 bytes
+
+        """,
+    )
+
+    expect_report(
+      "t/a t/c",
+      """
+        group 1: size 5 bytes, freed 512 bytes
+          keep  t/a/x
+          link  t/c/-old
+          link  t/c/x  (not freed: this copy has other links)
+        total: 3 files examined, 1 group, 2 new links, freed 512 bytes
+
+        """,
+    )
+  })
+}
+
 test "a name meets every pattern that matches it, below any folder" with scenarios {
   with_tool(() => {
     put_same(["t/live/x", "t/2020/live/x"])

@@ -87,6 +87,7 @@ test "folders that overlap are refused, however they're spelled" with scenarios 
 test "a run is refused if any folder can't be opened" with scenarios {
   with_tool(() => {
     put_same(["t/a/x", "t/a/y", "t/file"])
+    expect_refusal("t gone", "gone")
     expect_refusal("t/a t/missing", "t/missing")
     expect_refusal("t/a t/file", "t/file")
   })

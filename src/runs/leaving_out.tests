@@ -30,6 +30,23 @@ test "--min-size leaves out shorter files" with scenarios {
   })
 }
 
+test "if --min-size is repeated, the last value counts" with scenarios {
+  with_tool(() => {
+    put_same(["t/a/x", "t/b/x"])
+    expect_report(
+      "--min-size 1K --min-size 5 t/a t/b",
+      """
+        group 1: size 5 bytes, freed 512 bytes
+          keep  t/a/x
+          link  t/b/x
+        left out: 0 excluded, 0 too small, 0 too new, 0 linked elsewhere
+        total: 2 files examined, 1 group, 1 new link, freed 512 bytes
+
+        """,
+    )
+  })
+}
+
 test "with a size of 0, empty files are examined and still not joined" with scenarios {
   with_tool(() => {
     put_same(["t/a", "t/b"], "")

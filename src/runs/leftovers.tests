@@ -22,6 +22,22 @@ test "a leftover spare name is removed only if its bytes have another name" with
   })
 }
 
+test "a name that only looks like a spare one is real, so its file may survive" with scenarios {
+  with_tool(() => {
+    put_same(["t/.samefile-mine.spare", "t/x"])
+    expect_report(
+      "t",
+      """
+        group 1: size 5 bytes, freed 512 bytes
+          keep  .samefile-mine.spare
+          link  x
+        total: 2 files examined, 1 group, 1 new link, freed 512 bytes
+
+        """,
+    )
+  })
+}
+
 test "a leftover name of a file outside the tree is removed, and nothing is joined to it"
     with scenarios {
   with_tool(() => {

@@ -2,7 +2,7 @@
 import server/scenarios { CommandResult, run_command }
 import ../main { with_tool }
 import ../trees { link, put }
-import ./helpers { on_disk }
+import ./helpers { expect_report, on_disk, put_same }
 
 fn put_projects() {
   for name in ["t/a", "t/b/b", "t/c", "t/d"] { put(name, List.filled(8192, u8(1))) }
@@ -36,6 +36,28 @@ test "the report gives the savings for each group" with scenarios {
   })
 }
 
+test "files of one size get a group for each contents, and empty ones get none" with scenarios {
+  with_tool(() => {
+    put_same(["t/a", "t/c"], "one\n")
+    put_same(["t/b", "t/d"], "two\n")
+    put_same(["t/e"], "six\n")
+    put_same(["t/f", "t/g"], "")
+    expect_report(
+      "t",
+      """
+        group 1: size 4 bytes, freed 512 bytes
+          keep  a
+          link  c
+        group 2: size 4 bytes, freed 512 bytes
+          keep  b
+          link  d
+        total: 7 files examined, 2 groups, 2 new links, freed 1,024 bytes (1.0 KiB)
+
+        """,
+    )
+  })
+}
+
 test "the report counts no copy with an outside link, and only the blocks of another"
     with scenarios {
   with_tool(() => {
@@ -66,6 +88,22 @@ test "a file that can't be read is named, and the run exits with 1" with scenari
       stdout: "total: 2 files examined, 0 groups, 0 new links, freed 0 bytes, 2 problems\n",
       stderr: "samefile: a: access is denied\nsamefile: b: access is denied\n",
     }
+  })
+}
+
+test "a tab in a name is shown as a replacement character" with scenarios {
+  with_tool(() => {
+    put_same(["t/a", "t/b\tc"])
+    expect_report(
+      "t",
+      """
+        group 1: size 5 bytes, freed 512 bytes
+          keep  a
+          link  b\u{fffd}c
+        total: 2 files examined, 1 group, 1 new link, freed 512 bytes
+
+        """,
+    )
   })
 }
 
