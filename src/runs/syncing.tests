@@ -112,6 +112,20 @@ test "changes in a folder that's moved during a run are synced, or else that's r
   })
 }
 
+test "a disk that was too busy to be synced is asked again for each folder that has moved"
+    with Fs, Disk, FileInfo, FileControl = FakeDisk.new(), Report = Printer.new() {
+  for index in 10..50 { put("t/{index}/x", "x".repeat(index)) }
+  for _ in 0..2 { FileControl.sync_filesystem.answer_next(:failed(:busy)) }
+  join_folders(
+    ["t"],
+    after_scan: () => for index in [20, 30, 40] { io.rename("t/{index}", "t/moved{index}") },
+  )
+
+  // The third request goes through, and covers the folders that are left.
+  expect Report.problem.calls.map(call => call.args.name) == ["20"]
+  expect FileControl.sync_filesystem.calls.size == 3
+}
+
 test "a sync that fails is blamed on the folder or the disk that refused it"
     with Fs, Disk, FileInfo, FileControl = FakeDisk.new(), Report = Printer.new() {
   (count, blamed) =

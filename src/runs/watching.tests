@@ -1,10 +1,15 @@
 // The watch that a run with --exclude keeps for new excluded names.
 import io
-import system
+import system { FakeDisk }
+import unix { FileControl, FileInfo }
 import server/scenarios
-import ../main { with_tool }
-import ../trees { link, stat }
-import ./helpers { are_joined, expect_report, on_disk, put_same }
+import ../main { join_folders, with_tool }
+import ../odd_disk { OddDisk }
+import ../patterns { Pattern }
+import ../report { Printer, Report }
+import ../scope { Scope }
+import ../trees { link, put, stat }
+import ./helpers { are_joined, expect_report, leftover_name, on_disk, put_same }
 import ./pauses { Pause, at_each_pause }
 
 test "a pattern that never matches holds up no joining" with scenarios {
@@ -65,4 +70,40 @@ test "a file that gains an excluded name before its turn gains no other, and los
   })
 
   expect tried > 20
+}
+
+// Joins t with `live` excluded.
+fn join_watched(after_scan: fn()) {
+  live = Pattern.read("live") else panic("the pattern isn't empty")
+  join_folders(["t"], Scope { patterns: [live] }, () => {
+    trees.wait_for_next_tick()
+    after_scan()
+  })
+}
+
+test "the run's own changes to a file aren't taken for a new excluded name"
+    with Fs, Disk, FileInfo, FileControl = FakeDisk.new(), Report = Printer.new() {
+  for name in ["a", "b", "c"] {
+    put("t/{name}1", "x")
+    link("t/{name}1", "t/{name}2")
+  }
+
+  // The run removes a name of a's, and gives one of c's to a before it gives the other to b.
+  link("t/a1", "t/{leftover_name}")
+  with FileControl = OddDisk { limit: 3 } {
+    join_watched(() => {})
+  }
+
+  expect Report.problem never called
+  expect trees.are_joined("t/a1", "t/c1") and trees.are_joined("t/b1", "t/c2")
+}
+
+// This is a limit that README.md gives.
+test "a file that had a leftover name is joined even if it gains an excluded one"
+    with Fs, Disk, FileInfo, FileControl = FakeDisk.new(), Report = Printer.new() {
+  for name in ["t/a", "t/b"] { put(name, "x") }
+  link("t/b", "t/{leftover_name}")
+  join_watched(() => link("t/b", "t/live/b"))
+  expect Report.problem never called
+  expect trees.are_joined("t/a", "t/b") and trees.read("t/live/b") == "x".bytes
 }
