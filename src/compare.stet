@@ -15,7 +15,7 @@ pub data Opened { place: Place, file: io.File, seen: Metadata }
 
 pub fn open(tops: Tops, stored: StoredFile) -> Opened {
   claim if succeeds { result.seen == stored.seen and not stored.has_late_link }
-  claim if succeeds { result.place.path == stored.names[0] }
+  claim if succeeds { result.place.path == stored.name() }
   claim if succeeds and stored.is_pinned { had_change_time(result, stored.seen.changed) }
 
   place = Place.find(tops, stored.name())

@@ -45,7 +45,7 @@ fn fill_group(
   claim Report.group.calls.size <= 1
 
   best = queue.pop_front() else return []
-  if best.is_leftover() { return [] }
+  if not best.has_real_name() { return [] }
 
   survivor = compare.open(tops, best) catch e {
     Report.problem(e.name, e.reason)

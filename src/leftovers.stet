@@ -1,8 +1,5 @@
-// Removes the spare names that an earlier run left behind.
-//
-// Most are extra links to a file in the tree or outside it, and are removed before any joining. One
-// may also be the last name of a copy that had just been replaced. That's joined to an identical
-// real file, so that afterward it's an extra link too.
+// Removes leftovers, which are the spare names that an earlier run left behind. A leftover is
+// always a name, and never a file.
 import unix { Metadata }
 import ./places { Place }
 import ./relink
@@ -13,31 +10,41 @@ import ./tops { Tops }
 
 pub data Leftover { path: Text, owner: Int }
 
-// Takes the spare names away from each file that has another name too, and returns them. A file
-// whose other names are all outside the tree is dropped.
-pub fn take_extra(edit files: List<StoredFile>) -> List<Leftover> {
-  var extra = find(files.filter(belongs_outside))
+pub data Leftovers {
+  // Extra links to a file that has a real name, or a link outside the tree. These can be removed
+  // before any joining.
+  extra: List<Leftover> = [],
+
+  // All the names that some file has, as a copy does just after it's been replaced. These have to
+  // wait until the joining has made them links to an identical real file.
+  stranded: List<Leftover> = [],
+}
+
+// Finds the leftovers in `files`, and takes the extra ones out of it, so that the joining sees the
+// tree as it will be without them. A file that's left with no name in the tree is dropped.
+pub fn sort_out(edit files: List<StoredFile>) -> Leftovers {
+  var found = Leftovers { extra: files.filter(belongs_outside).flat_map(leftovers_of) }
   files.retain(file => not belongs_outside(file))
   for edit file in files {
-    found = leftovers_of(file)
-    if 0 < found.size < file.names.size {
+    leftovers = leftovers_of(file)
+    if not file.has_real_name() {
+      found.stranded.append(leftovers)
+    } else if not leftovers.is_empty() {
       file = StoredFile {
-        seen: Metadata { ..file.seen, links: file.seen.links - found.size },
+        seen: Metadata { ..file.seen, links: file.seen.links - leftovers.size },
         names: file.names.filter(path => not is_spare_path(path)),
       }
 
-      extra.append(found)
+      found.extra.append(leftovers)
     }
   }
 
-  extra
+  found
 }
 
 fn belongs_outside(file: StoredFile) -> Bool {
-  file.has_outside_link() and file.names.all(path => is_spare_path(path))
+  file.has_outside_link() and not file.has_real_name()
 }
-
-pub fn find(files: [StoredFile]) -> List<Leftover> { files.flat_map(leftovers_of) }
 
 fn leftovers_of(file: StoredFile) -> List<Leftover> {
   file.names

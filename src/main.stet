@@ -96,18 +96,21 @@ const grace = 30s
 
 fn join_tree(tops: Tops, take tree: scan.Tree, is_dry_run: Bool) {
   var stuck = StuckFolders.new()
-  to_sync = syncing.Plan.of(tree.files)
-  extra_spares = leftovers.take_extra(edit tree.files)
-  if not is_dry_run { leftovers.remove(tops, extra_spares, edit stuck) }
 
-  other_spares = leftovers.find(tree.files)
+  // The plan is made while the files still have all their names, since a folder has to be synced
+  // even if all that it holds is a leftover.
+  to_sync = syncing.Plan.of(tree.files)
+  found = leftovers.sort_out(edit tree.files)
+
+  // The extra links go first, or a copy that has one couldn't be freed.
+  if not is_dry_run { leftovers.remove(tops, found.extra, edit stuck) }
   for set in candidates.narrow(tops, take tree.files) {
     if tasks.is_canceled() { return }
     groups.join(tops, set, is_dry_run, edit stuck)
   }
 
   if is_dry_run or tasks.is_canceled() { return }
-  leftovers.remove(tops, other_spares, edit stuck)
+  leftovers.remove(tops, found.stranded, edit stuck)
   to_sync.sync(tops, tree.folders)
 }
 

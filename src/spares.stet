@@ -1,4 +1,5 @@
-// A spare name holds a file for the instant that it takes to replace a real name.
+// A spare name holds a file for the instant that it takes to replace a real name. It's what the
+// messages, README.md and NOTES.md call a temporary name. Every other name is a real one.
 import ./tops { folder_of }
 
 const prefix = ".samefile-"

@@ -14,11 +14,12 @@ pub data StoredFile {
   has_late_link: Bool = false,
 } where names.size > 0
 
-pub fn StoredFile.name(self) -> Str { @names[0] }
+pub fn StoredFile.has_real_name(self) -> Bool { @names.any(path => not is_spare_path(path)) }
 
-// Whether the file has only spare names in the tree. Its first name tells, since a file that has a
-// real name loses its spare ones before any joining.
-pub fn StoredFile.is_leftover(self) -> Bool { is_spare_path(@name()) }
+// The name that the file is opened by, which is its first real one if it has any.
+pub fn StoredFile.name(self) -> Str {
+  @names.first_where(path => not is_spare_path(path)) else @names[0]
+}
 
 // All the names of a stored file share these, so files can be joined only if they agree on them.
 pub data Traits { device: Int, size: Int, user: Int, group: Int, mode: Int }

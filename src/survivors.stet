@@ -6,20 +6,20 @@ import ./stored { StoredFile }
 // 2. One with fewer blocks, such as a sparse file, leaves more to free.
 // 3. One with more links leaves fewer names to replace.
 // 4. The oldest is likeliest to be the original.
-// A tie keeps the order of the scan. Leftovers come after all the others, since none may survive.
+// A tie keeps the order of the scan. Files with no real name come last, since none may survive.
 pub fn best_first(files: [StoredFile]) -> List<StoredFile> {
   claim is_permutation(result, files)
 
   // No other survivor would leave more to free.
   claim every file in files {
-    if not file.is_leftover() {
-      not result[0].is_leftover() and given_up_by_keeping(result[0]) <= given_up_by_keeping(file)
+    if file.has_real_name() {
+      result[0].has_real_name() and given_up_by_keeping(result[0]) <= given_up_by_keeping(file)
     }
   }
 
   files.sorted_by(file => {
     (
-      file.is_leftover(),
+      not file.has_real_name(),
       not file.has_outside_link(),
       file.seen.blocks,
       -file.seen.links,

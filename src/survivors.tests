@@ -43,6 +43,12 @@ test "each reason outweighs the ones after it" {
   expect order(files) == ["outside", "sparse", "linked", "old", "new", leftover]
 }
 
+test "a file with a real name can survive, even if its first name is a spare one" {
+  spare = ".samefile-0123456789abcdef.spare"
+  mixed = StoredFile { ..file("old", inside: 2), names: [spare, "old"] }
+  expect best_first([file("new", year: 9), mixed]).map(each => copy each.name()) == ["old", "new"]
+}
+
 test "ties, and times before 1970 or far in the future" {
   expect order([file("b"), file("a")]) == ["b", "a"]
   expect order([file("future", year: 90_000), file("now", year: 57), file("past", year: -5)])

@@ -49,7 +49,8 @@ test "a leftover name of a file outside the tree is removed, and nothing is join
   })
 }
 
-test "a leftover file is joined to a real one and removed, even if it's the older" with scenarios {
+test "a file with only a spare name is joined to a real one and removed, even if it's the older"
+    with scenarios {
   with_tool(() => {
     put_same(["t/{leftover_name}", "t/x"])
     expect_report(
@@ -74,7 +75,7 @@ test "a leftover file is joined to a real one and removed, even if it's the olde
   })
 }
 
-test "a summary gives a leftover file's space to its FOLDER" with scenarios {
+test "a summary gives the space of a file with only a spare name to its FOLDER" with scenarios {
   with_tool(() => {
     put_same(["p/2019/{leftover_name}", "p/2020/x", "p/2020/y"])
     expect_report(
@@ -93,7 +94,7 @@ fn kept_line(path: Str) -> Text {
   "samefile: {path}: an earlier run left this, and it was kept because it has no other name\n"
 }
 
-test "leftover files that only match each other are kept and reported" with scenarios {
+test "files with only spare names that match just each other are kept and reported" with scenarios {
   with_tool(() => {
     names: List<Text> = [leftover_name, ".samefile-1123456789abcdef.spare"]
     put_same(names.map(name => "t/{name}"))
@@ -107,7 +108,8 @@ test "leftover files that only match each other are kept and reported" with scen
   })
 }
 
-test "a leftover file that matches nothing doesn't hold up the others" with scenarios {
+test "a file with only a spare name that matches nothing doesn't hold up the others"
+    with scenarios {
   with_tool(() => {
     on_disk(() => put("t/{leftover_name}", "lone\n"))
     put_same(["t/x", "t/y"])
