@@ -14,18 +14,20 @@ const chunk_bytes = 1 << 20
 pub data Opened { place: Place, file: io.File, seen: Metadata }
 
 pub fn open(tops: Tops, stored: StoredFile) -> Opened {
-  claim if succeeds { result.seen == stored.seen and not stored.has_late_link }
+  claim if succeeds { result.seen == stored.seen and stored.watch != :tripped }
   claim if succeeds { result.place.path == stored.name() }
-  claim if succeeds and stored.is_pinned { had_change_time(result, stored.seen.changed) }
+  claim if succeeds and stored.watch != :off { had_change_time(result, stored.seen.changed) }
 
   place = Place.find(tops, stored.name())
   file = place.folder().open(place.name) catch e { fail place.failure(e.reason) }
   opened = Opened { place, file, seen: stored.seen }
-  if stored.has_late_link
-      or (stored.is_pinned and opened.confirm().changed != stored.seen.changed) {
-    fail opened.place.problem(:changed)
+  may_have_new_name = match stored.watch {
+    :off => false
+    :on => opened.confirm().changed != stored.seen.changed
+    :tripped => true
   }
 
+  if may_have_new_name { fail opened.place.problem(:changed) }
   opened
 }
 

@@ -5,7 +5,7 @@ import ./trees { marked, overwrite_quietly, put, set_attribute, stat }
 
 with Fs, Disk, FileInfo, FileControl = FakeDisk.new()
 
-fn scanned(name: Str) -> StoredFile { StoredFile { seen: stat("t/{name}"), names: [name] } }
+fn scanned(name: Str) -> StoredFile { StoredFile.new(stat("t/{name}"), name) }
 
 fn match_up(first: StoredFile, second: StoredFile) -> Bool {
   tops = trees.open_to_read(["t"])

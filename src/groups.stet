@@ -1,7 +1,6 @@
 // Sorts a set of candidates into groups, each of which shares one survivor.
 import io
 import tasks
-import unix { Metadata }
 import ./candidates
 import ./compare { Match, Opened }
 import ./places { Place }
@@ -164,7 +163,7 @@ fn move_names(
       latest: Match? = if index == 0 {
         matched
       } else if is_last {
-        compare_again(tops, survivor, file.seen, name)
+        compare_again(tops, survivor, file.left_with([name]))
       } else {
         none
       }
@@ -187,7 +186,7 @@ fn move_names(
         }
       }
 
-      outcome = :turned_away(StoredFile { seen: file.seen, names: file.names[index..] })
+      outcome = :turned_away(file.left_with(file.names[index..]))
       break
     }
 
@@ -199,9 +198,9 @@ fn move_names(
   outcome
 }
 
-fn compare_again(tops: Tops, survivor: Opened, seen: Metadata, name: Str) -> Match {
-  compare.find_match(survivor, compare.open(tops, StoredFile { seen, names: [name] }))
-    else fail Problem { name, reason: :changed }
+fn compare_again(tops: Tops, survivor: Opened, file: StoredFile) -> Match {
+  compare.find_match(survivor, compare.open(tops, file))
+    else fail Problem { name: file.name(), reason: :changed }
 }
 
 fn is_about(problem: Problem, survivor: Opened) -> Bool { problem.name == survivor.place.path }

@@ -1,6 +1,5 @@
 // Removes leftovers, which are the spare names that an earlier run left behind. A leftover is
 // always a name, and never a file.
-import unix { Metadata }
 import ./places { Place }
 import ./relink
 import ./report { Problem, Report }
@@ -15,8 +14,8 @@ pub data Leftovers {
   // before any joining.
   extra: List<Leftover> = [],
 
-  // All the names that some file has, as a copy does just after it's been replaced. These have to
-  // wait until the joining has made them links to an identical real file.
+  // The names of a file that has no others, such as a copy that had just been replaced. These have
+  // to wait until the joining has made them links to an identical real file.
   stranded: List<Leftover> = [],
 }
 
@@ -30,11 +29,8 @@ pub fn sort_out(edit files: List<StoredFile>) -> Leftovers {
     if not file.has_real_name() {
       found.stranded.append(leftovers)
     } else if not leftovers.is_empty() {
-      file = StoredFile {
-        seen: Metadata { ..file.seen, links: file.seen.links - leftovers.size },
-        names: file.names.filter(path => not is_spare_path(path)),
-      }
-
+      file = file.left_with(file.names.filter(path => not is_spare_path(path)))
+      file.seen.links -= leftovers.size
       found.extra.append(leftovers)
     }
   }

@@ -146,7 +146,7 @@ fn run(options: Options) -> u8 {
 
   // Any file could gain an excluded name, so with a pattern each is held to what the scan saw.
   claim before join_tree(_, tree, _) {
-    options.exclude.is_empty() or every file in tree.files { file.is_pinned }
+    options.exclude.is_empty() or every file in tree.files { file.watch != :off }
   }
 
   // A refusal changes nothing.

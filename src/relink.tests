@@ -11,7 +11,7 @@ with Fs, Disk, FileInfo, FileControl = FakeDisk.new()
 fn relink_b(meanwhile: fn() fails io.Error) -> Metadata {
   for name in ["t/a", "t/sub/b"] { put(name, "x") }
   tops = trees.open_to_edit(["t"])
-  survivor = compare.open(tops, StoredFile { seen: stat("t/a"), names: ["a"] })
+  survivor = compare.open(tops, StoredFile.new(stat("t/a"), "a"))
   compared = stat("t/sub/b")
   meanwhile()
   relink(survivor, Place.find(tops, "sub/b"), compared, none)
@@ -89,7 +89,7 @@ test "a survivor that has gone is blamed, so that the next can take over" {
 test "a survivor isn't blamed because the copy's folder has gone" {
   for name in ["t/a", "t/sub/b"] { put(name, "x") }
   tops = trees.open_to_edit(["t"])
-  survivor = compare.open(tops, StoredFile { seen: stat("t/a"), names: ["a"] })
+  survivor = compare.open(tops, StoredFile.new(stat("t/a"), "a"))
   (target, compared) = (Place.find(tops, "sub/b"), stat("t/sub/b"))
   io.remove_tree("t/sub")
   expect relink(survivor, target, compared, none) fails Problem {

@@ -40,7 +40,7 @@ pub fn scan(tops: Tops, scope: Scope = Scope {}) -> Tree {
   var files = inventory.stored_files()
   left_out = scope.leave_out(edit files, inventory.exclusions.count)
   scanned = Clock.now()
-  for edit file in files { scope.pin(edit file, scanned) }
+  for edit file in files { file.watch = scope.watch_for(file, scanned) }
   folders = inventory.folders.map(((device, inode), path) => ScannedFolder { path, device, inode })
   Tree { files, folders, left_out }
 }
@@ -103,7 +103,7 @@ fn Inventory.add(edit self, name: Str, seen: Metadata) -> file_trees.WalkAction 
     if edit @files.get(id) is some(file) {
       file.names.push(name)
     } else {
-      @files[id] = StoredFile { seen, names: [name] }
+      @files[id] = StoredFile.new(seen, name)
     }
   }
 

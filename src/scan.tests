@@ -84,18 +84,3 @@ test "what a mount also shows under an excluded name is linked elsewhere, or isn
   expect inventory.add("later", trees.stat("t/later")) == :skip
   expect inventory.stored_files().map(file => file.has_outside_link()) == [true, true, false]
 }
-
-test "a link is late only in a run with a pattern, if it's unfound and came during the scan" {
-  put("t/a", "x")
-  link("t/a", "t/b")
-  seen = trees.stat("t/a")
-  live = patterns.Pattern.read("live") else panic("the pattern isn't empty")
-  (has_pattern, is_found) = (each(true, false), each(true, false))
-
-  // The last is a change that's dated in the future, as after the clock has been set back.
-  (start, is_during) = each((-1s, true), (1s, false), (-100_000h, false))
-  began = seen.changed.moment() + start
-  var file = StoredFile { seen, names: if is_found { ["a", "b"] } else { ["a"] } }
-  Scope { patterns: if has_pattern { [live] } else { [] }, began }.pin(edit file, began + 2s)
-  expect file.has_late_link == (has_pattern and not is_found and is_during)
-}

@@ -1,7 +1,7 @@
 // Decides which of the files that a scan found a run covers.
 import system { FileTime }
 import ./patterns { Pattern }
-import ./stored { StoredFile }
+import ./stored { StoredFile, Watch }
 
 const seconds_per_day = 86_400
 
@@ -109,15 +109,14 @@ pub fn Scope.leave_out(self, edit files: List<StoredFile>, excluded: Int) -> Lef
   left_out
 }
 
-// Pins `file` if the run has a pattern. `scanned` is when the scan ended.
-pub fn Scope.pin(self, edit file: StoredFile, scanned: Moment) {
-  claim file.is_pinned == (@patterns.size > 0)
+// How `file` is to be watched for a new excluded name. `scanned` is when the scan ended.
+pub fn Scope.watch_for(self, file: StoredFile, scanned: Moment) -> Watch {
+  claim (result != :off) == (@patterns.size > 0)
 
-  file.is_pinned = not @patterns.is_empty()
+  if @patterns.is_empty() { return :off }
 
   // An excluded name that's made where the scan has already been looks like any outside link, but
   // for the time of the change.
-  file.has_late_link = file.is_pinned
-    and file.has_outside_link()
-    and FileTime.of(@began) < file.seen.changed <= FileTime.of(scanned)
+  changed_during_scan = FileTime.of(@began) < file.seen.changed <= FileTime.of(scanned)
+  if file.has_outside_link() and changed_during_scan { :tripped } else { :on }
 }

@@ -1,3 +1,7 @@
+import system { FakeDisk }
+import unix { FileControl, FileInfo }
+import ./trees { link, put, stat }
+
 fn bytes_in(text: Str) -> Int? { ByteCount.read(text)?.bytes }
 
 test bytes_in {
@@ -38,4 +42,21 @@ test "a file is old enough from the very nanosecond, whatever its date" {
   longest = DayCount { days: 106_751_991_167_300 }
   expect is_as_old(FileTime.from_seconds(Int.min_value()), longest, now)
   expect not is_as_old(FileTime.from_seconds(-(1 << 62)), longest, now)
+}
+
+test "a watch is tripped only in a run with a pattern, by an unfound link that came during the scan"
+    with Fs, Disk, FileInfo, FileControl = FakeDisk.new() {
+  put("t/a", "x")
+  link("t/a", "t/b")
+  var file = StoredFile.new(stat("t/a"), "a")
+  (has_pattern, is_found) = (each(true, false), each(true, false))
+  if is_found { file.names.push("b") }
+
+  // The last is a change that's dated in the future, as after the clock has been set back.
+  (start, is_during) = each((-1s, true), (1s, false), (-100_000h, false))
+  began = file.seen.changed.moment() + start
+  live = Pattern.read("live") else panic("the pattern isn't empty")
+  scope = Scope { patterns: if has_pattern { [live] } else { [] }, began }
+  expect (scope.watch_for(file, began + 2s) == :tripped)
+    == (has_pattern and not is_found and is_during)
 }

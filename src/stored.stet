@@ -2,17 +2,27 @@
 import unix { Metadata }
 import ./spares { is_spare_path }
 
+// How a file is watched for an excluded name that it might gain during the run.
+pub type Watch =
+  | off      // The run has no pattern, or has begun to change the file itself.
+  | on       // It's joined only if its change time hasn't moved, as a link or a rename moves it.
+  | tripped  // It may have gained such a name during the scan itself, so it's never joined.
+
 // `seen` is what the scan saw. `names` are its paths in the tree, as the report gives them.
+pub data StoredFile { seen: Metadata, names: List<Text>, watch: Watch } where names.size > 0
+
+// A file as the scan first meets it.
+pub fn StoredFile.new(seen: Metadata, name: Str) -> StoredFile {
+  StoredFile { seen, names: [name], watch: :off }
+}
+
+// What remains of the file for the run to deal with, once it's done with all but these names.
 //
-// A file is pinned if it could gain an excluded name during the run. It's then only joined if its
-// status hasn't changed at all since the scan, as a new link or a rename changes it. It has a late
-// link if it may have gained such a name during the scan itself, and is then never joined.
-pub data StoredFile {
-  seen: Metadata,
-  names: List<Text>,
-  is_pinned: Bool = false,
-  has_late_link: Bool = false,
-} where names.size > 0
+// This ends the watch. Taking a name from a file moves its change time just as a new link does, so
+// the watch could no longer tell another program's changes from the run's own.
+pub fn StoredFile.left_with(self, take names: List<Text>) -> StoredFile {
+  StoredFile { seen: @seen, names, watch: :off }
+}
 
 pub fn StoredFile.has_real_name(self) -> Bool { @names.any(path => not is_spare_path(path)) }
 

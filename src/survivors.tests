@@ -24,7 +24,7 @@ fn file(
     accessed: time,
   }
 
-  StoredFile { seen, names: List.filled(inside, copy name) }
+  StoredFile { ..StoredFile.new(seen, name), names: List.filled(inside, copy name) }
 }
 
 fn order(files: [StoredFile]) -> List<Text> { best_first(files).map(each => each.names[0]) }
