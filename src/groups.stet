@@ -101,7 +101,7 @@ fn offer(
   claim if not is_dry_run { counts_only_a_last_link(old group, group) }
   claim if is_dry_run and group.freed() != (old group).freed() {
     compare.find_match returned some(_)
-      and file.seen.links <= file.names.size
+      and file.links <= file.names.size
       and group.freed() == (old group).freed() + file.seen.blocks * 512
   }
 
@@ -207,7 +207,7 @@ fn is_about(problem: Problem, survivor: Opened) -> Bool { problem.name == surviv
 
 // What joining a copy would achieve.
 fn forecast(file: StoredFile) -> Joined {
-  claim (result.freed is none) == (file.seen.links > file.names.size)
+  claim (result.freed is none) == (file.links > file.names.size)
   claim if result.freed is some(bytes) { bytes == file.seen.blocks * 512 }
 
   freed = if file.has_outside_link() { none } else { some(stored_bytes(file.seen)) }

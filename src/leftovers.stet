@@ -30,7 +30,6 @@ pub fn sort_out(edit files: List<StoredFile>) -> Leftovers {
       found.stranded.append(leftovers)
     } else if not leftovers.is_empty() {
       file = file.left_with(file.names.filter(path => not is_spare_path(path)))
-      file.seen.links -= leftovers.size
       found.extra.append(leftovers)
     }
   }

@@ -111,7 +111,7 @@ fn Inventory.add(edit self, name: Str, seen: Metadata) -> file_trees.WalkAction 
 }
 
 // A bind mount can give a file an excluded name that its count of links doesn't show. That's added
-// to the count here, so that the file is left out like any other that has one.
+// to `links` here, so that the file is left out like any other that has one.
 fn Inventory.stored_files(self) -> List<StoredFile> {
   mounted_twice = @excluded.filter_map(id => @folders.get(id))
   var files = @files.values()
@@ -120,7 +120,7 @@ fn Inventory.stored_files(self) -> List<StoredFile> {
       or mounted_twice.any(
         folder => file.names.any(name => folder == "" or name.starts_with("{folder}/"))
       )
-    if has_excluded_name { file.seen.links = max(file.seen.links, file.names.size + 1) }
+    if has_excluded_name { file.links = max(file.links, file.names.size + 1) }
   }
 
   files

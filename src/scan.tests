@@ -83,4 +83,5 @@ test "what a mount also shows under an excluded name is linked elsewhere, or isn
   for name in ["file", "view", "later"] { inventory.excluded.add(id_of(trees.stat("t/{name}"))) }
   expect inventory.add("later", trees.stat("t/later")) == :skip
   expect inventory.stored_files().map(file => file.has_outside_link()) == [true, true, false]
+  expect inventory.stored_files().all(file => file.seen == trees.stat("t/{file.name()}"))
 }

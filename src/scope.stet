@@ -86,7 +86,7 @@ pub spec fn Scope.covers(self, file: StoredFile, excluded: Int) -> Bool {
     @began.micros() * 1000 - (modified.seconds * 1_000_000_000 + modified.subsecond_nanos)
   (if @min_size is some(least) { file.seen.size >= least.bytes })
     and (if @older_than is some(age) { age_in_nanos >= age.days * 24 * 3600 * 1_000_000_000 })
-    and (if excluded > 0 { file.seen.links <= file.names.size })
+    and (if excluded > 0 { file.links <= file.names.size })
 }
 
 // Removes the files that the run doesn't cover, and counts them. `excluded` is how many names were.

@@ -8,12 +8,19 @@ pub type Watch =
   | on       // It's joined only if its change time hasn't moved, as a link or a rename moves it.
   | tripped  // It may have gained such a name during the scan itself, so it's never joined.
 
-// `seen` is what the scan saw. `names` are its paths in the tree, as the report gives them.
-pub data StoredFile { seen: Metadata, names: List<Text>, watch: Watch } where names.size > 0
+pub data StoredFile {
+  seen: Metadata,     // what the scan saw, which is never changed
+  names: List<Text>,  // its paths in the tree, as the report gives them
+
+  // The count of links that the run goes by. It starts as the one that was seen, but also counts an
+  // excluded name that a bind mount gives the file, and leaves out the names that the run takes.
+  links: Int,
+  watch: Watch,
+} where names.size > 0
 
 // A file as the scan first meets it.
 pub fn StoredFile.new(seen: Metadata, name: Str) -> StoredFile {
-  StoredFile { seen, names: [name], watch: :off }
+  StoredFile { seen, names: [name], links: seen.links, watch: :off }
 }
 
 // What remains of the file for the run to deal with, once it's done with all but these names.
@@ -21,7 +28,7 @@ pub fn StoredFile.new(seen: Metadata, name: Str) -> StoredFile {
 // This ends the watch. Taking a name from a file moves its change time just as a new link does, so
 // the watch could no longer tell another program's changes from the run's own.
 pub fn StoredFile.left_with(self, take names: List<Text>) -> StoredFile {
-  StoredFile { seen: @seen, names, watch: :off }
+  StoredFile { seen: @seen, links: @links - (@names.size - names.size), names, watch: :off }
 }
 
 pub fn StoredFile.has_real_name(self) -> Bool { @names.any(path => not is_spare_path(path)) }
@@ -45,7 +52,7 @@ pub fn traits_of(file: Metadata) -> Traits {
 }
 
 // Whether the file has a name that the scan didn't find. Such a file can't be freed.
-pub fn StoredFile.has_outside_link(self) -> Bool { @seen.links > @names.size }
+pub fn StoredFile.has_outside_link(self) -> Bool { @links > @names.size }
 
 // Whether `now` is the file that `before` was, with no sign of a change. It ignores the link count
 // and the time of the last status change, since our own links move those.

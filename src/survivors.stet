@@ -22,7 +22,7 @@ pub fn best_first(files: [StoredFile]) -> List<StoredFile> {
       not file.has_real_name(),
       not file.has_outside_link(),
       file.seen.blocks,
-      -file.seen.links,
+      -file.links,
       file.seen.modified,
     )
   })
@@ -30,5 +30,5 @@ pub fn best_first(files: [StoredFile]) -> List<StoredFile> {
 
 // The blocks that could have been freed if another file had survived.
 spec fn given_up_by_keeping(file: StoredFile) -> Int {
-  if file.seen.links > file.names.size { 0 } else { max(file.seen.blocks, 0) }
+  if file.links > file.names.size { 0 } else { max(file.seen.blocks, 0) }
 }
