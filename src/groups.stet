@@ -6,8 +6,8 @@ import ./compare { Match, Opened }
 import ./places { Place }
 import ./relink
 import ./report { Group, Joined, Problem, Report }
-import ./spares { StuckFolders }
 import ./stored { StoredFile, freed_by_unlinking, stored_bytes }
+import ./stuck_folders { StuckFolders }
 import ./survivors
 import ./tops { Tops }
 
@@ -46,8 +46,8 @@ fn fill_group(
   best = queue.pop_front() else return []
   if not best.has_real_name() { return [] }
 
-  survivor = compare.open(tops, best) catch e {
-    Report.problem(e.name, e.reason)
+  survivor = compare.open(tops, best) catch problem {
+    problem.report()
     return []
   }
 
@@ -113,7 +113,7 @@ fn offer(
     if not is_dry_run and group.joined.is_empty() { survivor.sync() }
     found
   } catch problem {
-    Report.problem(problem.name, problem.reason)
+    problem.report()
     return if is_about(problem, survivor) { :turned_away(file) } else { :finished }
   }
 
@@ -173,12 +173,11 @@ fn move_names(
       match failure {
         relink.LinkLimit(_) => group.is_full = true
         relink.Stuck(refusal) => {
-          Report.problem(name, refusal.reason)
-          stuck.add(name, file.seen.user)
+          stuck.give_up(refusal.problem, file.seen.user)
           continue
         }
         Problem(problem) => {
-          Report.problem(problem.name, problem.reason)
+          problem.report()
           if not is_about(problem, survivor) {
             // If the copy itself has changed, its other names stay with it too.
             if problem.reason is :changed | :being_written { break } else { continue }

@@ -2,9 +2,9 @@
 // always a name, and never a file.
 import ./places { Place }
 import ./relink
-import ./report { Problem, Report }
-import ./spares { SpareName, StuckFolders, is_spare_path }
+import ./spares { SpareName, is_spare_path }
 import ./stored { StoredFile }
+import ./stuck_folders { StuckFolders }
 import ./tops { Tops }
 
 pub data Leftover { path: Text, owner: Int }
@@ -50,18 +50,16 @@ fn leftovers_of(file: StoredFile) -> List<Leftover> {
 // A file that has no other name is kept and reported, since its bytes may be nowhere else.
 pub fn remove(tops: Tops, leftovers: [Leftover], edit stuck: StuckFolders) {
   for leftover in leftovers {
-    {
-      place = Place.find(tops, leftover.path)
-      spare = SpareName.of(place.name) else panic("a leftover has a spare name")
-      if not relink.remove_if_extra(place, spare) { Report.problem(place.path, :unmatched_spare) }
-    } catch failure {
-      match failure {
-        Problem(problem) => Report.problem(problem.name, problem.reason)
-        relink.Stuck(refusal) => {
-          Report.problem(leftover.path, refusal.reason)
-          stuck.add(leftover.path, leftover.owner)
-        }
-      }
-    }
+    remove_one(tops, leftover, edit stuck) catch problem { problem.report() }
+  }
+}
+
+fn remove_one(tops: Tops, leftover: Leftover, edit stuck: StuckFolders) {
+  place = Place.find(tops, leftover.path)
+  spare = SpareName.of(place.name) else panic("a leftover has a spare name")
+  match relink.remove_if_extra(place, spare) {
+    :gone => {}
+    :kept => fail place.problem(:unmatched_spare)
+    :refused(cause) => stuck.give_up(place.failure(cause), leftover.owner)
   }
 }

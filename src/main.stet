@@ -16,7 +16,8 @@ import ./relink
 import ./report { Printer, Report }
 import ./scan
 import ./scope { ByteCount, DayCount, Scope }
-import ./spares { StuckFolders }
+import ./spares
+import ./stuck_folders { StuckFolders }
 import ./summary { Summary }
 import ./syncing
 import ./tops { Tops }

@@ -2,11 +2,11 @@
 // spare name beside it, and one atomic step then gives the real name to that link.
 import file_details
 import io
-import system { raw_name_bytes }
+import system { FsError, raw_name_bytes }
 import unix { FileControl, FileInfo, Metadata }
 import ./compare { Match, Opened }
 import ./places { Place }
-import ./report { Problem, Reason }
+import ./report { Problem }
 import ./spares { SpareName }
 import ./stored { is_still, is_unchanged }
 
@@ -16,7 +16,7 @@ const too_many_links = 31  // EMLINK
 pub data LinkLimit {}
 
 // Removing a spare name was tried and failed, so it's still in its folder.
-pub data Stuck { reason: Reason }
+pub data Stuck { problem: Problem }
 
 // Makes `target` a name of the survivor, if it still leads to the file that was `compared`.
 // Returns that file's metadata from just before it lost this link.
@@ -90,21 +90,33 @@ pub fn relink(survivor: Opened, target: Place, compared: Metadata, matched: Matc
 
   spare = spares.new_name()
   link_to_spare(survivor, target, spare, matched)
-  switch(survivor, target, spare, compared, matched) catch failure {
-    left = Reason.spare_left(spare)
-
-    // This leaves a spare name that's a file's only one, as it is if a swap couldn't be undone.
-    was_removed = remove_if_extra(target, spare) catch later {
-      if later is Stuck(_) { fail Stuck { reason: left } }
-      false
-    }
-
-    match failure {
-      Problem(problem) => fail if was_removed { problem } else { target.problem(left) }
-      Stuck(refusal) if was_removed => fail target.problem(refusal.reason)
-      Stuck(_) => fail Stuck { reason: left }
-    }
+  (last_seen, was_swapped) = switch(survivor, target, spare, compared, matched) catch problem {
+    clean_up_and_fail(target, spare, problem, was_refused: false)
   }
+
+  // After a swap, the spare name leads to the copy.
+  if was_swapped and FileControl.remove_in(target.folder().handle, spare) is :failed(cause) {
+    clean_up_and_fail(target, spare, target.failure(cause), was_refused: cause != :missing)
+  }
+
+  last_seen
+}
+
+// Fails with `problem` once the spare name is gone. A spare name that stays is the worse problem,
+// and takes its place. `was_refused` is whether the folder has already refused to remove it.
+fn clean_up_and_fail(
+  target: Place,
+  spare: SpareName,
+  problem: Problem,
+  was_refused: Bool,
+) -> never {
+  // This keeps a spare name that's a file's only one, as it is if a swap couldn't be undone.
+  removal = remove_if_extra(target, spare) catch _ { Removal.kept }
+  if removal is :gone { fail problem }
+
+  left = target.problem(:spare_left(spare))
+  if was_refused or removal is :refused(_) { fail Stuck { problem: left } }
+  fail left
 }
 
 // Whether the system has said that `name` in `folder` leads to `file`, and that it's unchanged.
@@ -144,14 +156,15 @@ fn link_to_spare(survivor: Opened, target: Place, spare: SpareName, matched: Mat
   }
 }
 
-// The spare name is gone if this succeeds.
+// Gives the target's name to the link at `spare`. Returns the copy's metadata as it was last seen,
+// and whether the two names were swapped. If they weren't, the spare name is gone.
 fn switch(
   survivor: Opened,
   target: Place,
   spare: SpareName,
   compared: Metadata,
   matched: Match?,
-) -> Metadata {
+) -> (Metadata, Bool) {
   // The link was made by name, and another file may have taken the survivor's name.
   linked = target.stat(spare) else fail target.problem(:changed)
   if not is_unchanged(linked, survivor.seen) { fail survivor.place.problem(:changed) }
@@ -160,7 +173,7 @@ fn switch(
   if matched is some(times) and before.changed != times.second { fail target.problem(:changed) }
   if not swap(target, spare) {
     rename_over(target, spare)
-    return before
+    return (before, false)
   }
 
   // Unlike a rename, a swap keeps what it displaced. So if another program saved, opened or linked
@@ -170,8 +183,7 @@ fn switch(
     fail problem
   }
 
-  remove_spare(target, spare)
-  displaced
+  (displaced, true)
 }
 
 // Returns false if the file system can't swap names.
@@ -190,9 +202,11 @@ fn rename_over(target: Place, spare: SpareName) {
   }
 }
 
-// Removes a spare name in the folder of `place`, unless it's its file's last name. Returns whether
-// it's gone.
-pub fn remove_if_extra(place: Place, spare: SpareName) -> Bool {
+// What became of a spare name. With `kept`, no removal was tried.
+pub type Removal = gone | kept | refused(FsError)
+
+// Removes a spare name in the folder of `place`, unless it's its file's last name.
+pub fn remove_if_extra(place: Place, spare: SpareName) -> Removal {
   claim before FileControl.remove_in(folder, removed) {
     last file_details.metadata_in(asked_folder, asked_name) returned some(found)
       and asked_folder.handle == folder
@@ -200,18 +214,11 @@ pub fn remove_if_extra(place: Place, spare: SpareName) -> Bool {
       and has_other_name(found)
   }
 
-  file = place.stat(spare) else return true
-  if file.kind == :folder or file.links < 2 { return false }
+  file = place.stat(spare) else return :gone
+  if file.kind == :folder or file.links < 2 { return :kept }
 
-  // Another run may remove it first.
-  remove_spare(place, spare) catch Problem { reason: :failed(:missing), .. } {}
-  true
-}
-
-fn remove_spare(place: Place, spare: SpareName) {
   match FileControl.remove_in(place.folder().handle, spare) {
-    :done => {}
-    :failed(:missing) => fail place.failure(:missing)
-    :failed(cause) => fail Stuck { reason: :failed(cause) }
+    :done | :failed(:missing) => :gone  // Another run may remove it first.
+    :failed(cause) => :refused(cause)
   }
 }

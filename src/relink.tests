@@ -135,7 +135,7 @@ test "a folder with a spare name isn't taken for an extra link" {
   spare = spares.new_name()
   io.make_folders("t/{spare}")
   tops = trees.open_to_edit(["t"])
-  expect not remove_if_extra(Place.find(tops, spare), spare)
+  expect remove_if_extra(Place.find(tops, spare), spare) == :kept
   expect io.exists("t/{spare}")
 }
 
@@ -157,7 +157,7 @@ test "a refused link is blamed on the survivor otherwise" {
 
 test "a spare name that can't be removed is reported" {
   expect relink_b(() => FileControl.remove_in.answer_next(:failed(:other))) fails Stuck {
-    reason: :spare_left(_),
+    problem: Problem { name: "sub/b", reason: :spare_left(_) },
   }
 
   expect io.read_text("t/sub/b") == "x"

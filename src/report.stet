@@ -18,6 +18,8 @@ pub type Reason =
 // `name` is the path in the tree of the file that is at fault.
 pub data Problem { name: Text, reason: Reason }
 
+pub fn Problem.report(self) { Report.problem(@name, @reason) }
+
 // A copy's names that now lead to the survivor. `freed` is in bytes, and is none if the copy still
 // has a link.
 pub data Joined { names: List<Text>, freed: Int? }
