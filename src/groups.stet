@@ -11,22 +11,29 @@ import ./stuck_folders { StuckFolders }
 import ./survivors
 import ./tops { Tops }
 
+// What all of a run's groups share.
+pub type Joiner { tops: read Tops, is_dry_run: Bool, pub stuck: StuckFolders }
+
+pub fn Joiner.new(tops: Tops, is_dry_run: Bool) -> Joiner {
+  Joiner { tops, is_dry_run, stuck: StuckFolders.new() }
+}
+
 // What came of offering a file to a survivor. With `turned_away`, the survivor can take no more,
 // and the file has the names that are left for the next one.
 type Outcome = finished | different | turned_away(StoredFile)
 
 // Joins the identical files among `set`, and reports each group. It stops early if it's canceled.
-pub fn join(tops: Tops, set: [StoredFile], is_dry_run: Bool, edit stuck: StuckFolders) {
+pub fn Joiner.join(edit self, set: [StoredFile]) {
   var pending: List<List<StoredFile>> = [survivors.best_first(set)]
   while pending.pop() is some(ranked) {
     var queue = Deque.of(ranked), different = List<StoredFile>()
     while queue.size > 1 and different.is_empty() and tasks.yield_now() {
-      different = fill_group(tops, edit queue, is_dry_run, edit stuck)
+      different = @fill_group(edit queue)
     }
 
     // The set holds more than one kind of file, so all that's left is sorted out before going on.
     if not different.is_empty() {
-      pending.append(candidates.divide(tops, queue.into_list() + different.reversed()))
+      pending.append(candidates.divide(@tops, queue.into_list() + different.reversed()))
     }
   }
 }
@@ -35,25 +42,20 @@ pub fn join(tops: Tops, set: [StoredFile], is_dry_run: Bool, edit stuck: StuckFo
 // take no more. Returns those that turned out to be different, in the order that they were taken.
 //
 // Copies come from the back, so that the best survivors are left for any later groups.
-fn fill_group(
-  tops: Tops,
-  edit queue: Deque<StoredFile>,
-  is_dry_run: Bool,
-  edit stuck: StuckFolders,
-) -> List<StoredFile> {
+fn Joiner.fill_group(edit self, edit queue: Deque<StoredFile>) -> List<StoredFile> {
   claim Report.group.calls.size <= 1
 
   best = queue.pop_front() else return []
   if not best.has_real_name() { return [] }
 
-  survivor = compare.open(tops, best) catch problem {
+  survivor = compare.open(@tops, best) catch problem {
     problem.report()
     return []
   }
 
   var group = Group { size: best.seen.size, kept: best.names }, different = List<StoredFile>()
   while tasks.yield_now() and queue.pop_back() is some(file) {
-    match offer(tops, survivor, file, is_dry_run, edit group, edit stuck) {
+    match @offer(survivor, file, edit group) {
       :finished => {}
       :different => different.push(file)
       :turned_away(rest) => {
@@ -68,14 +70,7 @@ fn fill_group(
 }
 
 // Joins `file` to the survivor if they're identical, and adds it to `group`.
-fn offer(
-  tops: Tops,
-  survivor: Opened,
-  file: StoredFile,
-  is_dry_run: Bool,
-  edit group: Group,
-  edit stuck: StuckFolders,
-) -> Outcome {
+fn Joiner.offer(edit self, survivor: Opened, file: StoredFile, edit group: Group) -> Outcome {
   claim before relink.relink(kept, _, compared) {
     last compare.find_match(first, second) returned some(_)
       and first.seen == kept.seen
@@ -98,8 +93,8 @@ fn offer(
 
   // A real run counts only a copy that lost its last link, and a dry run only a matching copy whose
   // links are all in the tree.
-  claim if not is_dry_run { counts_only_a_last_link(old group, group) }
-  claim if is_dry_run and group.freed() != (old group).freed() {
+  claim if not @is_dry_run { counts_only_a_last_link(old group, group) }
+  claim if @is_dry_run and group.freed() != (old group).freed() {
     compare.find_match returned some(_)
       and file.links <= file.names.size
       and group.freed() == (old group).freed() + file.seen.blocks * 512
@@ -107,19 +102,17 @@ fn offer(
 
   matched = {
     // The copy is closed again after this line. NFS can't replace an open file in one step.
-    found = compare.find_match(survivor, compare.open(tops, file)) else return :different
+    found = compare.find_match(survivor, compare.open(@tops, file)) else return :different
 
     // If the survivor were only in memory, a power failure could take every copy's bytes with it.
-    if not is_dry_run and group.joined.is_empty() { survivor.sync() }
+    if not @is_dry_run and group.joined.is_empty() { survivor.sync() }
     found
   } catch problem {
     problem.report()
     return if is_about(problem, survivor) { :turned_away(file) } else { :finished }
   }
 
-  if not is_dry_run {
-    return move_names(tops, survivor, file, matched, edit group, edit stuck)
-  }
+  if not @is_dry_run { return @move_names(survivor, file, matched, edit group) }
 
   group.joined.push(forecast(file))
   :finished
@@ -134,13 +127,12 @@ spec fn counts_only_a_last_link(before: Group, after: Group) -> Bool {
 }
 
 // Gives each name of `file` to the survivor, and adds those that moved to `group`.
-fn move_names(
-  tops: Tops,
+fn Joiner.move_names(
+  edit self,
   survivor: Opened,
   file: StoredFile,
   matched: Match,
   edit group: Group,
-  edit stuck: StuckFolders,
 ) -> Outcome {
   claim counts_only_a_last_link(old group, group)
 
@@ -155,7 +147,7 @@ fn move_names(
 
     if not tasks.yield_now() { break }
     last_seen = {
-      if stuck.has(name, file.seen.user) { fail Problem { name, reason: :stuck_folder } }
+      if @stuck.has(name, file.seen.user) { fail Problem { name, reason: :stuck_folder } }
 
       // Moving a name changes the copy's status, which hides any edit by another program. So the
       // copy is compared again before it loses its last name.
@@ -163,17 +155,17 @@ fn move_names(
       latest: Match? = if index == 0 {
         matched
       } else if is_last {
-        compare_again(tops, survivor, file.left_with([name]))
+        @compare_again(survivor, file.left_with([name]))
       } else {
         none
       }
 
-      relink.relink(survivor, Place.find(tops, name), file.seen, latest)
+      relink.relink(survivor, Place.find(@tops, name), file.seen, latest)
     } catch failure {
       match failure {
         relink.LinkLimit(_) => group.is_full = true
         relink.Stuck(refusal) => {
-          stuck.give_up(refusal.problem, file.seen.user)
+          @stuck.give_up(refusal.problem, file.seen.user)
           continue
         }
         Problem(problem) => {
@@ -197,8 +189,8 @@ fn move_names(
   outcome
 }
 
-fn compare_again(tops: Tops, survivor: Opened, file: StoredFile) -> Match {
-  compare.find_match(survivor, compare.open(tops, file))
+fn Joiner.compare_again(self, survivor: Opened, file: StoredFile) -> Match {
+  compare.find_match(survivor, compare.open(@tops, file))
     else fail Problem { name: file.name(), reason: :changed }
 }
 

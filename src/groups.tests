@@ -23,8 +23,8 @@ fn join_sets(meanwhile: fn() fails io.Error) {
   tops = trees.open_to_edit(["t"])
   sets = candidates.narrow(tops, scan.scan(tops).files)
   meanwhile()
-  var stuck = StuckFolders.new()
-  for set in sets { join(tops, set, is_dry_run: false, edit stuck) }
+  var joiner = Joiner.new(tops, is_dry_run: false)
+  for set in sets { joiner.join(set) }
 }
 
 // Each group that was reported, as in "a < c b" if a was kept.

@@ -8,7 +8,7 @@ import sockets
 import tasks
 import unix { FileControl }
 import ./candidates
-import ./groups
+import ./groups { Joiner }
 import ./leftovers
 import ./patterns { Pattern }
 import ./places { Place }
@@ -51,7 +51,7 @@ claim never uses files except [
 // A name can be replaced only by way of the comparison in `offer`.
 claim never uses FileControl.swap_in except [relink.relink]
 claim never uses io.Folder.rename except [relink.relink]
-claim never uses relink.relink except [groups.offer]
+claim never uses relink.relink except [Joiner.offer]
 
 // Names are only joined to a file that the run reached by a real name in the tree.
 claim before relink.relink(survivor) { is_real(survivor.place.path) }
@@ -96,7 +96,7 @@ Options is cli.Cli {
 const grace = 30s
 
 fn join_tree(tops: Tops, take tree: scan.Tree, is_dry_run: Bool) {
-  var stuck = StuckFolders.new()
+  var joiner = Joiner.new(tops, is_dry_run)
 
   // The plan is made while the files still have all their names, since a folder has to be synced
   // even if all that it holds is a leftover.
@@ -104,14 +104,14 @@ fn join_tree(tops: Tops, take tree: scan.Tree, is_dry_run: Bool) {
   found = leftovers.sort_out(edit tree.files)
 
   // The extra links go first, or a copy that has one couldn't be freed.
-  if not is_dry_run { leftovers.remove(tops, found.extra, edit stuck) }
+  if not is_dry_run { leftovers.remove(tops, found.extra, edit joiner.stuck) }
   for set in candidates.narrow(tops, take tree.files) {
     if tasks.is_canceled() { return }
-    groups.join(tops, set, is_dry_run, edit stuck)
+    joiner.join(set)
   }
 
   if is_dry_run or tasks.is_canceled() { return }
-  leftovers.remove(tops, found.stranded, edit stuck)
+  leftovers.remove(tops, found.stranded, edit joiner.stuck)
   to_sync.sync(tops, tree.folders)
 }
 
