@@ -1,6 +1,7 @@
 // Sorts a set of candidates into groups, each of which shares one survivor.
 import io
 import tasks
+import unix { Metadata }
 import ./candidates
 import ./compare { Match, Opened }
 import ./places { Place }
@@ -126,6 +127,13 @@ spec fn counts_only_a_last_link(before: Group, after: Group) -> Bool {
     })
 }
 
+// What came of trying to give one of a copy's names to the survivor.
+type Move =
+  | moved(last_seen: Metadata)
+  | name_left  // The trouble is with this name or its folder, so the next may still move.
+  | copy_left  // The copy itself has changed, so its other names stay with it too.
+  | turned_away(is_full: Bool)  // The survivor has all the links that it can, or is at fault.
+
 // Gives each name of `file` to the survivor, and adds those that moved to `group`.
 fn Joiner.move_names(
   edit self,
@@ -146,52 +154,76 @@ fn Joiner.move_names(
     }
 
     if not tasks.yield_now() { break }
-    last_seen = {
-      if @stuck.has(name, file.seen.user) { fail Problem { name, reason: :stuck_folder } }
-
-      // Moving a name changes the copy's status, which hides any edit by another program. So the
-      // copy is compared again before it loses its last name.
-      is_last = index == file.names.size - 1
-      latest: Match? = if index == 0 {
-        matched
-      } else if is_last {
-        @compare_again(survivor, file.left_with([name]))
-      } else {
-        none
+    match @move_name(survivor, file, index, matched) {
+      :moved(last_seen) => {
+        joined.names.push(name)
+        joined.freed = freed_by_unlinking(last_seen)
       }
-
-      relink.relink(survivor, Place.find(@tops, name), file.seen, latest)
-    } catch failure {
-      match failure {
-        relink.LinkLimit(_) => group.is_full = true
-        relink.Stuck(refusal) => {
-          @stuck.give_up(refusal.problem, file.seen.user)
-          continue
-        }
-        Problem(problem) => {
-          problem.report()
-          if not is_about(problem, survivor) {
-            // If the copy itself has changed, its other names stay with it too.
-            if problem.reason is :changed | :being_written { break } else { continue }
-          }
-        }
+      :name_left => {}
+      :copy_left => break
+      :turned_away(is_full) => {
+        group.is_full = is_full
+        outcome = :turned_away(file.left_with(file.names[index..]))
+        break
       }
-
-      outcome = :turned_away(file.left_with(file.names[index..]))
-      break
     }
-
-    joined.names.push(name)
-    joined.freed = freed_by_unlinking(last_seen)
   }
 
   if not joined.names.is_empty() { group.joined.push(joined) }
   outcome
 }
 
-fn Joiner.compare_again(self, survivor: Opened, file: StoredFile) -> Match {
-  compare.find_match(survivor, compare.open(@tops, file))
-    else fail Problem { name: file.name(), reason: :changed }
+// Gives the name at `index` to the survivor, and reports it if there's a problem.
+fn Joiner.move_name(
+  edit self,
+  survivor: Opened,
+  file: StoredFile,
+  index: Size,
+  matched: Match,
+) -> Move {
+  (name, owner) = (file.names[index], file.seen.user)
+  {
+    if @stuck.has(name, owner) { fail Problem { name, reason: :stuck_folder } }
+    latest = @match_for_name(survivor, file, index, matched)
+    Move.moved(relink.relink(survivor, Place.find(@tops, name), file.seen, latest))
+  } catch failure {
+    match failure {
+      relink.LinkLimit(_) => :turned_away(is_full: true)
+      relink.Stuck(refusal) => {
+        @stuck.give_up(refusal.problem, owner)
+        :name_left
+      }
+      Problem(problem) => {
+        problem.report()
+        blame(problem, survivor)
+      }
+    }
+  }
+}
+
+// The match that the name at `index` is held to, if any. `first` is from before any name moved.
+//
+// Moving a name changes the copy's status, which hides any edit by another program. So the copy is
+// compared again before it loses its last name.
+fn Joiner.match_for_name(
+  self,
+  survivor: Opened,
+  file: StoredFile,
+  index: Size,
+  first: Match,
+) -> Match? {
+  if index == 0 { return first }
+  if index < file.names.size - 1 { return none }
+
+  name = file.names[index]
+  again = compare.find_match(survivor, compare.open(@tops, file.left_with([name])))
+    else fail Problem { name, reason: :changed }
+  again
+}
+
+fn blame(problem: Problem, survivor: Opened) -> Move {
+  if is_about(problem, survivor) { return :turned_away(is_full: false) }
+  if problem.reason is :changed | :being_written { :copy_left } else { :name_left }
 }
 
 fn is_about(problem: Problem, survivor: Opened) -> Bool { problem.name == survivor.place.path }
