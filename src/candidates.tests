@@ -1,6 +1,6 @@
 import system { FakeDisk }
 import unix { FileControl, FileIdentity, FileInfo }
-import ./report { Printer }
+import ./printer { Printer }
 import ./scan
 import ./trees { link, marked, put, set_attribute }
 

@@ -12,8 +12,9 @@ import ./groups { Joiner }
 import ./leftovers
 import ./patterns { Pattern }
 import ./places { Place }
+import ./printer { Printer, print_left_out }
 import ./relink
-import ./report { Printer, Report }
+import ./report { Report }
 import ./scan
 import ./scope { ByteCount, DayCount, Scope }
 import ./spares
@@ -174,7 +175,7 @@ fn run(options: Options) -> u8 {
   })
 
   printer.print_summary()
-  if scope.has_options() { report.print_left_out(left_out) }
+  if scope.has_options() { print_left_out(left_out) }
   printer.print_totals(examined, was_stopped: received is not none)
   if received is some(signal) { Signals.exit_with_signal(signal) }
   if printer.problems == 0 { 0 } else { 1 }

@@ -1,6 +1,6 @@
 import system { FakeDisk }
 import unix { FileControl, FileInfo }
-import ./report { Printer }
+import ./printer { Printer }
 import ./trees { link, put }
 
 with Fs, Disk, FileInfo, FileControl = FakeDisk.new(), Report = Printer.new()

@@ -5,7 +5,8 @@ import system { FakeDisk }
 import unix { FileControl, FileInfo }
 import ../main { join_folders }
 import ../odd_disk { OddDisk }
-import ../report { Printer, Report }
+import ../printer { Printer }
+import ../report { Report }
 import ../trees { put, stat }
 import ./helpers { spare_paths }
 

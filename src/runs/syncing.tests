@@ -5,7 +5,8 @@ import unix { FileControl, FileInfo }
 import server/scenarios { main_host, run_command }
 import ../main { join_folders, with_tool }
 import ../patterns { Pattern }
-import ../report { Printer, Report }
+import ../printer { Printer }
+import ../report { Report }
 import ../scope { ByteCount, Scope }
 import ../trees { link, put, stat }
 import ./helpers { are_joined, files_in_tree, leftover_name, on_disk, put_same, statuses_in_tree }

@@ -6,7 +6,8 @@ import server/scenarios
 import ../main { join_folders, with_tool }
 import ../odd_disk { OddDisk }
 import ../patterns { Pattern }
-import ../report { Printer, Report }
+import ../printer { Printer }
+import ../report { Report }
 import ../scope { Scope }
 import ../trees { link, put, stat }
 import ./helpers { are_joined, expect_report, leftover_name, on_disk, put_same }
