@@ -22,6 +22,7 @@ import ./stuck_folders { StuckFolders }
 import ./summary { Summary }
 import ./syncing
 import ./tops { Tops }
+import ./totals { Totals }
 
 // No real name is ever missing: only spare names are made, removed or renamed away, and a swap
 // leaves both of its names in place.
@@ -165,7 +166,7 @@ fn run(options: Options) -> u8 {
   tops = Tops.open(options.folders, options.is_dry_run)
   _locks = if options.is_dry_run { [] } else { tops.all.filter_map(top => lock(top.folder)) }
   summary = if options.wants_summary { some(Summary.new(tops)) } else { none }
-  var printer = Printer.new(options.is_dry_run, summary)
+  var printer = Printer.new(options.is_dry_run, Totals.new(summary))
   tree = with Report = edit printer { scan.scan(tops, scope) }
   (examined, left_out) = (tree.files.size, tree.left_out)
 

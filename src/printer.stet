@@ -3,57 +3,22 @@ import printf
 import system
 import ./report { Group, Reason, Report }
 import ./scope { LeftOut }
-import ./summary { Summary }
+import ./totals { Totals }
 
-// Prints each group and problem as it comes, and keeps the totals. If it has a summary, it adds the
-// groups to that in place of printing them.
-pub type Printer {
-  is_dry_run: Bool,
-  summary: Summary?,
-  groups: Int = 0,
-  names: Int = 0,
-  freed: Int = 0,
-  pub readonly problems: Int = 0,
-}
-  // The folders add up to the total, so no link or space is counted twice or left out.
-  claim if @summary is some(summary) { summary.names() == @names and summary.freed() == @freed }
+// Prints each group and problem as it comes. With a summary, the groups are only added up.
+pub type Printer { is_dry_run: Bool, totals: Totals, pub readonly problems: Int = 0 }
 
-pub fn Printer.new(is_dry_run: Bool = false, take summary: Summary? = none) -> Printer {
-  proved require if summary is some(given) { given.names() == 0 and given.freed() == 0 }
-
-  Printer { is_dry_run, summary }
+pub fn Printer.new(is_dry_run: Bool = false, take totals: Totals = Totals.new(none)) -> Printer {
+  Printer { is_dry_run, totals }
 }
 
 pub Printer is Report {
   fn group(edit self, group: Group) {
     // The total grows by the copies that were freed, and by nothing for the others.
-    claim @freed == old @freed + group.joined.sum(each => each.freed else 0)
+    claim @totals.freed == old @totals.freed + group.joined.sum(each => each.freed else 0)
 
-    @groups += 1
-    @names += group.joined.sum(each => each.names.size)
-    @freed += group.freed()
-    if edit @summary is some(summary) {
-      for index, joined in group.joined {
-        invariant summary.names() == old @names + group.joined[..index].sum(each => each.names.size)
-        invariant summary.freed()
-          == old @freed + group.joined[..index].sum(each => each.freed else 0)
-
-        summary.add(joined)
-      }
-
-      return
-    }
-
-    Console.print("group {@groups}: size {amount(group.size)}, {@savings(group.freed())}")
-    for name in group.kept { Console.print("  keep  {printable(name)}") }
-    for joined in group.joined.sorted_by(each => each.names) {
-      note = if joined.freed is none { "  (not freed: this copy has other links)" } else { "" }
-      for name in joined.names { Console.print("  link  {printable(name)}{note}") }
-    }
-
-    if group.is_full {
-      Console.print("  full: the file system refused more links to this file")
-    }
+    @totals.add(group)
+    if @totals.summary is none { @print_group(@totals.groups, group) }
   }
 
   fn problem(edit self, name: Str, reason: Reason) {
@@ -64,9 +29,22 @@ pub Printer is Report {
   }
 }
 
+fn Printer.print_group(self, number: Int, group: Group) {
+  Console.print("group {number}: size {amount(group.size)}, {@savings(group.freed())}")
+  for name in group.kept { Console.print("  keep  {printable(name)}") }
+  for joined in group.joined.sorted_by(each => each.names) {
+    note = if joined.freed is none { "  (not freed: this copy has other links)" } else { "" }
+    for name in joined.names { Console.print("  link  {printable(name)}{note}") }
+  }
+
+  if group.is_full {
+    Console.print("  full: the file system refused more links to this file")
+  }
+}
+
 // Prints a line for each folder, if there's a summary.
 pub fn Printer.print_summary(self) {
-  summary = @summary else return
+  summary = @totals.summary else return
   for share in summary.shares {
     folder = printable(share.label)
     Console.print("folder {folder}: {new_links(share.names)}, {@savings(share.freed)}")
@@ -87,9 +65,9 @@ pub fn print_left_out(counts: LeftOut) {
 pub fn Printer.print_totals(self, files: Size, was_stopped: Bool) {
   var parts: List<Text> = [
     "{files.with_noun("file", "files")} examined",
-    @groups.with_noun("group", "groups"),
-    new_links(@names),
-    @savings(@freed),
+    @totals.groups.with_noun("group", "groups"),
+    new_links(@totals.names),
+    @savings(@totals.freed),
   ]
 
   if @problems > 0 { parts.push(@problems.with_noun("problem", "problems")) }
