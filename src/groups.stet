@@ -94,8 +94,8 @@ fn Joiner.offer(edit self, survivor: Opened, file: StoredFile, edit group: Group
 
   // A real run counts only a copy that lost its last link, and a dry run only a matching copy whose
   // links are all in the tree.
-  claim if not @is_dry_run { counts_only_a_last_link(old group, group) }
-  claim if @is_dry_run and group.freed() != (old group).freed() {
+  claim if not old @is_dry_run { counts_only_a_last_link(old group, group) }
+  claim if old @is_dry_run and group.freed() != (old group).freed() {
     compare.find_match returned some(_)
       and file.links <= file.names.size
       and group.freed() == (old group).freed() + file.seen.blocks * 512

@@ -35,6 +35,9 @@ pub fn StoredFile.has_real_name(self) -> Bool { @names.any(path => not is_spare_
 
 // The name that the file is opened by, which is its first real one if it has any.
 pub fn StoredFile.name(self) -> Str {
+  claim @names.has(result)
+  claim if not is_spare_path(@names[0]) or not @has_real_name() { result == @names[0] }
+
   @names.first_where(path => not is_spare_path(path)) else @names[0]
 }
 
