@@ -46,7 +46,7 @@ what another program does to a file after the run's last look at it.
 - Empty files are never joined. They count as examined, unless they're left out.
 - Only the limit on links starts a new group. If a link is refused between two project quotas, the
   other project's copies are reported, and a run on its own folder joins them.
-- A joined name takes on the survivor's timestamps, and its folder's modification time moves.
+- Joining a name moves its folder's modification time.
 - The scan enters other file systems that are mounted in the tree, but files are only joined within
   one mount. A folder that's mounted twice is scanned once.
 - A file is left and reported if the run sees that it's open for writing, or that it has changed since
@@ -89,5 +89,4 @@ what another program does to a file after the run's last look at it.
 - The "left out" line is printed even if all its counts are 0.
 - A run that a signal stops while it's joining prints its totals, and then ends by that signal.
 - A closed pipe stops a run as a signal does, once the run writes to it. With `--summary`, that's only
-  after the joining. If the report can't be written for another reason, such as a full disk, the run
-  goes on and exits with 101.
+  after the joining.

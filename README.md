@@ -1,30 +1,43 @@
 # samefile
 
-Finds the identical files below some folders, joins them as hard links, and reports the space that
-is really freed. It's for Linux, and for trees that are finished: once files are joined, an edit in
-place to one of them shows in all.
+samefile gives back the disk space that repeated files take. It finds the identical files below some
+folders and joins them as hard links, which are several names for one stored file. In each group of
+copies, the file that it keeps is called the *survivor*. Files are joined only if their bytes, owner,
+group, mode and extended attributes all match, and no name is ever missing, even for a moment.
+
+It runs on Linux, and it's meant for trees that are finished, such as old projects. Once files are
+joined, an edit in place to one of them shows in all of them. So read "Limits that can cost you data"
+below before you run it on anything that's still in use.
 
 ## Running it
-`stet build` writes the program to tmp/main. Copy it onto your PATH as `samefile`.
+Run these commands from the top of this project. They build the program, make two copies of a file
+and join them.
+
+    stet build
+    cp tmp/main tmp/samefile
+    export PATH="$PWD/tmp:$PATH"
+    cd "$(mktemp -d)"
 
     mkdir -p demo/2019 demo/2020
     seq 100000 > demo/2019/data.txt
     cp demo/2019/data.txt demo/2020/data.txt
-    samefile --dry-run demo    # changes nothing, and says "would free"
+    samefile --dry-run demo
     samefile demo
 
-On ext4, that prints:
+The dry run changes nothing, and says what it "would free". On ext4, the real run then prints this:
 
     group 1: size 588,895 bytes (575.1 KiB), freed 589,824 bytes (576.0 KiB)
       keep  2019/data.txt
       link  2020/data.txt
     total: 2 files examined, 1 group, 1 new link, freed 589,824 bytes (576.0 KiB)
 
-It exits with 0 if all went well, 1 if it had to leave some files or couldn't sync (each problem is
-named on standard error), and 2 if it refused to start, in which case it changed nothing. Ctrl-C stops
-it between two names. It's safe to run again at any time.
+It exits with 0 if all went well. It exits with 1 if it had to leave some files or couldn't sync, and
+names each problem on standard error. It exits with 2 if it refused to start, in which case it changed
+nothing. Ctrl-C stops it between two names, and it's safe to run again at any time.
 
 ## Choosing what a run covers
+You can give a run several folders, and options that leave some of their files out:
+
     samefile --exclude '202?/live' --exclude .git --min-size 4K --older-than 365 projects archive
 
 Several folders make one tree with one report, in which each path starts with its folder. A run is
@@ -45,13 +58,12 @@ starts with a dash, write `--exclude=-name`.
 A pattern without a slash also matches a FOLDER's own name, so `samefile --exclude live projects/*`
 leaves out projects/live. That name is the last part as it's typed, less trailing slashes, so a
 symbolic link goes by its own name and not its target's. The parts before the last are never
-matched, and the root and a FOLDER whose last part is `.` or `..` have no name to match. So
-`--exclude live` doesn't protect the FOLDER `live/sub` or `live/.`, or `.` when you're in live.
+matched, and the root and a FOLDER whose last part is `.` or `..` have no name to match.
 
 Once a run has excluded anything, it also leaves out every file with links that it didn't find,
 since those may be excluded ones. And any run with `--exclude` leaves and reports a file that gains a
-link before its turn, within the limits under "What it can't see". With any of these options, a line
-comes before the total:
+link before its turn, within the limits below. With any of these options, a line comes before the
+total:
 
     left out: 2 excluded, 1,204 too small, 3 too new, 0 linked elsewhere
 
@@ -80,15 +92,76 @@ ends, or when Ctrl-C stops it.
 6. It syncs the folders of the files it examined. If a disk has more than 32 of those, in all the
    FOLDERs together, it syncs that disk once in their place.
 
-Here, 400,000 small files with 227,000 copies took about 70 s and 320 MB of memory.
+In one trial, 400,000 small files with 227,000 copies took about 70 s and 320 MB of memory.
 
-## What's proved
-The proofs are about the calls that the program makes, and the answers that the system gives it. They
-don't cover what another program does after the last look at a file. That the options are read
-correctly, every file is found and the report prints the right figures is only tested.
-
+## Limits that can cost you data
 Below, a file's *change time* is its ctime, which a writer can't put back as it can the modification
 time.
+
+**Joined names are one file from then on**
+- A survivor with a link outside the tree may be a live file, whose edits then show in every joined
+  name. Such a file is preferred as the survivor, and the report doesn't say that it has that link.
+- An edit to the survivor that comes as a name is being joined to it shows in that name, as any
+  later one does.
+- A joined name takes the survivor's date, so a job that deletes by age may take it.
+- Inode flags don't have to match, since the program can't read them. So a name can take on the
+  survivor's `nodump` flag (`chattr +d`), and drop out of a backup that honors it.
+- Linux lists `trusted.*` attributes only to root, so another user's run doesn't compare them.
+
+**An edit during a run can be lost**
+- Linux only tells of open writers on a local disk, and for your own files unless you're root. Any
+  other copy may be replaced while it's open, and what its writer adds after that is lost.
+- An edit that keeps a copy's size, owner, mode and modification time, such as a new attribute or a
+  write whose time is put back, is lost if it all happens in the instant before the last name is
+  swapped, or in the same tick of the disk's clock as the file's previous change. If one comes while
+  a copy's earlier names are being moved, those may show the survivor, but the last name keeps the
+  edit and is reported.
+- Where names can't be swapped, as on NFS, the program checks and then renames. No name goes missing,
+  but a save or a write in the instant between those two is lost, and a new link is missed. The run
+  still exits with 0.
+
+**`--exclude` doesn't protect everything**
+- Excluding a symbolic link doesn't protect its target.
+- Only the last part of a FOLDER is matched. So `--exclude live` doesn't protect the FOLDER `live/sub`
+  or `live/.`, or `.` when you're in live.
+- A file that gains an excluded name during a run is left and reported, but only if that comes before
+  its turn to be compared or to survive, and it had no leftover temporary name. Otherwise it may
+  still be joined, and the excluded name keeps its bytes. If nothing else was excluded, one that's made
+  during the scan is told from an outside link by its change time, so the disk's clock has to agree
+  with this machine's.
+- A bind mount can hide an excluded name or an overlap, if either end of it lies inside a folder
+  that the scan doesn't enter, such as an excluded FOLDER.
+
+## Other limits
+**The report can be wrong or missing**
+- The figures count only the blocks of files. A temporary name can make its folder grow for good, and
+  that isn't subtracted, so the disk may gain less than is reported, or even lose space. On ext4, in a
+  folder of 253 files named f00000 to f00252, of which two are the same, it says "freed 4,096 bytes"
+  while the folder grows by 8,192. On an ordinary tree the difference was 40,960 bytes in 1.6 GiB.
+- Blocks that a snapshot or a reflink still holds are counted as freed. So are those of a copy that
+  a program has open for reading, which only come back when it's closed.
+- A dry run can't know that the file system will refuse a link, so it may promise too much.
+- If standard output can't be written, as on a full disk, the joining goes on and the exit code is 101.
+
+**A run can be slow, or hold up another program**
+- Sparse files take time by their apparent size. Two of 20 GiB took 32 s.
+- A program that won't give up a write lease on a possible copy stalls a run for 45 s.
+- To ask about writers, any run, even a dry one, takes a read lease on a file for an instant. That
+  keeps no other run out, but a program that opens the file to write just then has to wait for it,
+  or try again if it asked not to wait.
+
+**A run can leave traces**
+- Nothing says beforehand that a folder is append-only, so the first temporary name there stays
+  until the folder lets a later run remove it. So does one for another user's file in a sticky
+  folder.
+- Like any reader, even a dry run may move the access times of what it reads. Mounting with `noatime`
+  avoids that.
+
+## What's proved
+`stet prove` checks the proofs. They're about the calls that the program makes, and the answers that
+the system gives it, so they don't cover what another program does after the last look at a file. That
+the options are read correctly, every file is found and the report prints the right figures is only
+tested.
 
 **Your files**
 - The program never writes a file's bytes, owner, mode or attributes. The only names that it makes,
@@ -112,7 +185,7 @@ time.
   tested.
 - The survivor is synced to the disk before the first name in its group is replaced.
 - A dry run links, swaps, renames, removes and locks nothing, however many folders it has. It does
-  ask the system about open writers, which takes a lease (see below).
+  ask the system about open writers, which takes a lease (see above).
 
 **The figures**
 - A real run counts a copy's space only if it replaced the copy's name, and last saw it with no other
@@ -130,80 +203,52 @@ time.
   `--older-than`. Once the scan has counted an excluded name, no file is picked that has links which
   it didn't find. These three checks drop no other file, and count each that they drop once.
 - With `--exclude`, every file that's picked is marked to have its change time checked at its turn.
+  That it keeps the mark until then, unless it has a leftover temporary name, is only tested.
 - A run that's refused over its folders or its patterns hasn't begun to join.
 
 The rest of `--exclude` is only tested: that a matching name is noticed, counted and left out. So is
 that a run is refused when it should be, and that the joining keeps to the files that were picked.
 
 ## What's only tested
-- That every copy is found and joined, in the least space that the limit on links allows. This is
-  tried on generated trees, and on a real disk with ext4's limit of 65,000 links.
-- That the reading grows only in step with the number of files, however alike they are.
-- That the printed figures equal the drop in the blocks of the files, which isn't always what the
-  disk gained (see below), and that a dry run prints what the real run then does.
-- That an access list is among the attributes that the system lists. This is tried on a real disk.
-- That a swap is undone if the copy changed at the last moment.
-- That no name or edit is lost to a kill, a power failure, a failing disk, a signal, a second run or
-  another program, within the limits below. A simulation tries these at a run's file operations, one
-  at a time.
-- That what a killed run left is removed, joined or kept as it should be. This is tried on generated
-  trees.
-- That a folder which won't give up a temporary name gets just one for each owner, on reruns too.
-- That a finished run's links survive a power failure, on every disk and in every folder of the tree,
-  even one that was moved during the run, unless it reported that it couldn't sync them.
-- That a run syncs as often however its folders are given, and that a file which can't be read is no
-  problem unless it may be a copy.
-- Reading the options, matching patterns, finding overlaps, and the reason that a file is counted
-  under.
-- That the joining keeps to the files that it's handed, so that one which is left out or has an
-  excluded name isn't read, and gains and loses no name. This is tried on generated trees, on a real
-  disk, and with an excluded name that's made during the run.
-- That an excluded FOLDER isn't entered, and that folders which are given one by one are covered just
-  as they are by way of their parent.
-- That a copy with names in several folders is counted once.
-- That `--summary` changes only what's printed, and that each line gives the names and the space that
-  its FOLDER gave up. This is tried on generated trees. The lines are also checked on a real disk, and
-  after a signal at each file operation.
-- Bind mounts, which are only tried by showing the scan one folder twice.
+`stet test --scripts` runs the tests. Those of whole runs are in src/runs, with a file for each
+subject, and the scripts in test/ try the built program on a real disk. The tests check what follows,
+within the limits above.
+
+**Your files**
+- No name or edit is lost to a kill, a power failure, a failing disk, a signal, a second run or
+  another program. A simulation tries these at a run's file operations, one at a time.
+- A swap is undone if the copy changed at the last moment.
+- An access list is among the attributes that the system lists. This is tried on a real disk.
+- A finished run's links survive a power failure, on every disk and in every folder of the tree, even
+  one that was moved during the run, unless the run reported that it couldn't sync them.
+- What a killed run left is removed, joined or kept as it should be. This is tried on generated trees.
+- A folder that won't give up a temporary name gets just one for each owner, on reruns too.
+
+**The figures**
+- Every copy is found and joined, in the least space that the limit on links allows. This is tried on
+  generated trees, and on a real disk with ext4's limit of 65,000 links.
+- The printed figures equal the drop in the blocks of the files, and a dry run prints what the real
+  run then does.
+- A copy with names in several folders is counted once.
+- `--summary` changes only what's printed, and each line gives the names and the space that its FOLDER
+  gave up. This is tried on generated trees. The lines are also checked on a real disk, and after a
+  signal at each file operation.
+
+**What a run covers**
+- The options are read, patterns are matched and overlaps are found correctly, and a file that's left
+  out is counted under the right reason.
+- The joining keeps to the files that it's handed, so one that's left out or has an excluded name
+  isn't read, and gains and loses no name. This is tried on generated trees, on a real disk, and with
+  an excluded name that's made during the run.
+- An excluded FOLDER isn't entered, and folders that are given one by one are covered just as they are
+  by way of their parent.
+- A file that can't be read is no problem unless it may be a copy.
+- Bind mounts are only tried by showing the scan one folder twice.
+
+**Speed**
+- The reading grows only in step with the number of files, however alike they are.
+- A run syncs as often however its folders are given.
 
 ## What's checked as it runs
 Symbolic links below the folders are never followed. The runtime denies any path outside those that
 the arguments name. It can't tell a folder from an option's value, so it allows both.
-
-## What it can't see
-- **The figures count only the blocks of files.** A temporary name can make its folder grow for
-  good, and that isn't subtracted, so the disk may gain less than is reported, or even lose space.
-  On ext4, in a folder of 253 files named f00000 to f00252, of which two are the same, it says
-  "freed 4,096 bytes" while the folder grows by 8,192. On an ordinary tree the difference was 40,960
-  bytes in 1.6 GiB.
-- Blocks that a snapshot or a reflink still holds are counted as freed. So are those of a copy that
-  a program has open for reading, which only come back when it's closed.
-- An edit that keeps a copy's size, owner, mode and modification time, such as a new attribute or a
-  write whose time is put back, is lost if it all happens in the instant before the last name is
-  swapped, or in the same tick of the disk's clock as the file's previous change. If one comes while
-  a copy's earlier names are being moved, those may show the survivor, but the last name keeps the
-  edit and is reported.
-- An edit to the survivor that comes as a name is being joined to it shows in that name, as any
-  later one does.
-- A file that gains an excluded name during a run is left and reported, but only if that comes before
-  its turn to be compared or to survive, and it had no leftover temporary name. Otherwise it may
-  still be joined, and the excluded name keeps its bytes. If nothing else was excluded, one that's made
-  during the scan is told from an outside link by its change time, so the disk's clock has to agree
-  with this machine's.
-- A bind mount can hide an excluded name or an overlap, if either end of it lies inside a folder
-  that the scan doesn't enter, such as an excluded FOLDER.
-- Nothing says beforehand that a folder is append-only, so the first temporary name there stays
-  until the folder lets a later run remove it. So does one for another user's file in a sticky
-  folder.
-- Linux only tells of open writers on a local disk, and for your own files unless you're root. It
-  lists `trusted.*` attributes only to root.
-- To ask about writers, any run, even a dry one, takes a read lease on a file for an instant. That
-  keeps no other run out, but a program that opens the file to write just then has to wait for it,
-  or try again if it asked not to wait.
-- Inode flags don't have to match, since it can't read them. So a name can take on the survivor's
-  `nodump` flag (`chattr +d`), and drop out of a backup that honors it.
-- Where names can't be swapped, as on NFS, it checks and then renames. No name goes missing, but a
-  save or a write in the instant between those two is lost, and a new link is missed. The run still
-  exits with 0.
-- A dry run can't know that the file system will refuse a link, so it may promise too much. And like
-  any reader, it may move the access times of what it reads. Mounting with `noatime` avoids that.
